@@ -1,0 +1,60 @@
+// The kitchen partway through a shift: what has been washed, where it stands, and when each slot
+// first filled. This is the Robinson–Schensted correspondence, one pan at a time.
+import ./shelves { Shelves, copies, is_increasing, length, put_away }
+
+pub type Kitchen {
+  pub readonly order: List<Int> = [],
+  pub readonly rack: Shelves = [],
+  pub readonly log: Shelves = [],
+}
+  // Both grids increase along rows and down columns, and they have the same shape.
+  claim is_increasing(@rack) and is_increasing(@log)
+  claim @log.size == @rack.size
+  claim every shelf in 0..@rack.size { @log[shelf].size == @rack[shelf].size }
+
+  // Each pan that has been washed is on the rack once, and each minute is in the log once.
+  claim every pan: Int { copies(@rack, pan) == @order.count_of(pan) <= 1 }
+  claim every minute: Int {
+    copies(@log, minute) == (if 1 <= minute <= @order.size { 1 } else { 0 })
+  }
+
+pub fn Kitchen.new() -> Kitchen {
+  claim result.order.is_empty()
+
+  Kitchen {}
+}
+
+// Washes one more pan, and returns its route, as `put_away` does.
+pub fn Kitchen.wash(edit self, pan: Int) -> List<Int> {
+  require not @order.has(pan)
+  claim @order == old @order + [pan]
+
+  // The new minute is written in the slot that has just filled, and no other minute moves.
+  claim result.size > 0 and @log[result.size - 1][result[result.size - 1]] == @order.size
+  claim every shelf, row in old @log { @log[shelf].starts_with(row) }
+
+  prove every row in @log {
+    every minute in row { minute <= @order.size }
+  } by {
+    prove copies(@log, minute) > 0
+  }
+
+  route = put_away(edit @rack, pan)
+  @order.push(pan)
+  shelf = route.size - 1
+  if shelf == @log.size { @log.push([@order.size]) } else { @log[shelf].push(@order.size) }
+  route
+}
+
+// The kitchen after a whole washing order, in which no size may appear twice.
+pub fn after(order: [Int]) -> Kitchen {
+  claim result.order == order
+
+  var kitchen = Kitchen()
+  for pan in order {
+    // allow(slow-guard): An order has a dozen pans at most, and a repeated size should panic.
+    _ = kitchen.wash(pan)
+  }
+
+  kitchen
+}

@@ -1,0 +1,120 @@
+// Rows of numbers, and the one rule by which a pan is put away on them. Mathematicians call this
+// row insertion into a Young tableau.
+
+// The top shelf comes first. The rack holds pan sizes in this form, and the log holds minutes.
+pub type Shelves = List<List<Int>>
+
+// Both numbers count from 0, starting at the top left.
+pub data Slot { shelf: Int, place: Int }
+
+// Whether the numbers increase along every shelf and down every column, with no gap above any.
+pub spec fn is_increasing(shelves: [List<Int>]) -> Bool {
+  (every row in shelves { row.size > 0 and rises(row) })
+    and every shelf in 1..shelves.size { sits_under(shelves[shelf], shelves[shelf - 1]) }
+}
+
+spec fn rises(row: [Int]) -> Bool {
+  every right in 0..row.size {
+    every left in 0..right { row[left] < row[right] }
+  }
+}
+
+spec fn sits_under(lower: [Int], upper: [Int]) -> Bool {
+  lower.size <= upper.size and every place in 0..lower.size { upper[place] < lower[place] }
+}
+
+// How many times a number appears, on all of the shelves together.
+pub spec fn copies(shelves: [List<Int>], number: Int) -> Int {
+  shelves.sum(row => row.count_of(number))
+}
+
+// A shelf below the last one counts as empty.
+pub spec fn length(shelves: [List<Int>], shelf: Int) -> Int {
+  if 0 <= shelf < shelves.size { shelves[shelf].size } else { 0 }
+}
+
+// The pan that comes to a shelf: the new one at the top, and lower down the one that was bumped.
+spec fn arriving(before: [List<Int>], pan: Int, route: [Int], shelf: Int) -> Int {
+  if shelf == 0 { pan } else { before[shelf - 1][route[shelf - 1]] }
+}
+
+// Whether `pan` took the place of the first larger pan in a row, and nothing else there moved.
+spec fn bumps(before: [Int], after: [Int], pan: Int, place: Int) -> Bool {
+  0 <= place < before.size
+    and before[place] > pan
+    and (every left in 0..place { before[left] < pan })
+    and after == before[..place] + [pan] + before[place + 1..]
+}
+
+// Whether `pan` found nothing larger on a shelf, and joined its end.
+spec fn joins(before: [List<Int>], after: [List<Int>], pan: Int, shelf: Int) -> Bool {
+  if shelf == before.size { return after[shelf] == [pan] }
+  (every other in before[shelf] { other < pan }) and after[shelf] == before[shelf] + [pan]
+}
+
+spec fn fits_below(rack: [List<Int>], shelf: Int, place: Int, pan: Int) -> Bool {
+  0 <= place < length(rack, shelf)
+    and rack[shelf][place] < pan
+    and if place < length(rack, shelf + 1) { pan < rack[shelf + 1][place] }
+}
+
+// Puts a clean pan away, and returns its route: the place that changed on each shelf, from the top
+// down. The last of those is the slot that's newly filled.
+pub fn put_away(edit rack: Shelves, pan: Int) -> List<Int> {
+  proved require is_increasing(rack) and copies(rack, pan) == 0
+  proved require every size: Int { copies(rack, size) <= 1 }
+
+  // The rack stays sorted, and no pan is lost or doubled.
+  claim is_increasing(rack)
+  claim every size: Int {
+    copies(rack, size) == copies(old rack, size) + (if size == pan { 1 } else { 0 })
+  }
+
+  // This is the dishwasher's rule, shelf by shelf.
+  spec last = result.size - 1
+  claim 0 <= last <= (old rack).size and rack.size == max((old rack).size, last + 1)
+  claim every shelf in 0..last { 0 <= result[shelf] < (old rack)[shelf].size }
+  claim every shelf in 0..last {
+    bumps((old rack)[shelf], rack[shelf], arriving(old rack, pan, result, shelf), result[shelf])
+  }
+
+  claim joins(old rack, rack, arriving(old rack, pan, result, last), last)
+  claim result[last] == length(old rack, last)
+  claim every shelf in last + 1..rack.size { rack[shelf] == (old rack)[shelf] }
+
+  var held = pan, route = List<Int>()
+  for shelf in 0..rack.size {
+    invariant route.size == shelf and rack.size == (old rack).size
+    invariant every lower in shelf..rack.size { rack[lower] == (old rack)[lower] }
+    invariant every upper in 0..shelf { 0 <= route[upper] < (old rack)[upper].size }
+    invariant held == arriving(old rack, pan, route, shelf)
+    invariant every upper in 0..shelf {
+      bumps((old rack)[upper], rack[upper], arriving(old rack, pan, route, upper), route[upper])
+    }
+
+    invariant every size: Int {
+      copies(rack, size) + (if size == held { 1 } else { 0 })
+        == copies(old rack, size) + (if size == pan { 1 } else { 0 })
+    }
+
+    invariant is_increasing(rack)
+
+    // A bumped pan is larger than the one that took its place, and smaller than the one below that.
+    invariant if shelf > 0 { fits_below(rack, shelf - 1, route[shelf - 1], held) }
+
+    prove copies(rack, held) == 0
+    prove not rack[shelf].has(held)
+    place = rack[shelf].find_where(other => other > held) else {
+      route.push(rack[shelf].size)
+      rack[shelf].push(held)
+      return route
+    }
+
+    held = replace(edit rack[shelf][place], held)
+    route.push(place)
+  }
+
+  rack.push([held])
+  route.push(0)
+  route
+}
