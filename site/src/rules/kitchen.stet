@@ -13,6 +13,10 @@ pub type Kitchen {
   claim every shelf in 0..@rack.size { @log[shelf].size == @rack[shelf].size }
 
   // Each pan that has been washed is on the rack once, and each minute is in the log once.
+  claim every later in 0..@order.size {
+    every earlier in 0..later { @order[earlier] != @order[later] }
+  }
+  claim @rack.sum(row => row.size) == @order.size
   claim every pan: Int { copies(@rack, pan) == @order.count_of(pan) <= 1 }
   claim every minute: Int {
     copies(@log, minute) == (if 1 <= minute <= @order.size { 1 } else { 0 })

@@ -66,6 +66,7 @@ pub fn put_away(edit rack: Shelves, pan: Int) -> List<Int> {
 
   // The rack stays sorted, and no pan is lost or doubled.
   claim is_increasing(rack)
+  claim rack.sum(row => row.size) == (old rack).sum(row => row.size) + 1
   claim every size: Int {
     copies(rack, size) == copies(old rack, size) + (if size == pan { 1 } else { 0 })
   }
@@ -97,6 +98,7 @@ pub fn put_away(edit rack: Shelves, pan: Int) -> List<Int> {
         == copies(old rack, size) + (if size == pan { 1 } else { 0 })
     }
 
+    invariant rack.sum(row => row.size) == (old rack).sum(row => row.size)
     invariant is_increasing(rack)
 
     // A bumped pan is larger than the one that took its place, and smaller than the one below that.
@@ -117,4 +119,67 @@ pub fn put_away(edit rack: Shelves, pan: Int) -> List<Int> {
   rack.push([held])
   route.push(0)
   route
+}
+
+spec fn is_on(shelves: [List<Int>], slot: Slot) -> Bool {
+  0 <= slot.place < length(shelves, slot.shelf)
+}
+
+spec fn is_reading_order(slots: [Slot]) -> Bool {
+  every b, later in slots {
+    every a in 0..b {
+      (slots[a].shelf, slots[a].place) < (later.shelf, later.place)
+    }
+  }
+}
+
+// Every slot that's filled, in reading order.
+pub fn slots_of(shelves: Shelves) -> List<Slot> {
+  claim result.size == shelves.sum(row => row.size) and is_reading_order(result)
+  claim every slot in result { is_on(shelves, slot) }
+
+  var slots = List<Slot>()
+  for shelf, row in shelves {
+    invariant slots.size == shelves[..shelf].sum(it => it.size) and is_reading_order(slots)
+    invariant every slot in slots { is_on(shelves, slot) and slot.shelf < shelf }
+
+    for place in 0..row.size {
+      invariant slots.size == shelves[..shelf].sum(it => it.size) + place
+        and is_reading_order(slots)
+      invariant every slot in slots {
+        is_on(shelves, slot) and (slot.shelf, slot.place) < (shelf, place)
+      }
+
+      slots.push(Slot { shelf, place })
+    }
+  }
+
+  slots
+}
+
+// What's in each of the slots.
+pub fn read_slots(shelves: Shelves, slots: [Slot]) -> List<Int?> {
+  proved require is_reading_order(slots) and every slot in slots { is_on(shelves, slot) }
+  proved require every number: Int { copies(shelves, number) <= 1 }
+  claim result == slots.map(slot => some(shelves[slot.shelf][slot.place]))
+  claim every entry in result { entry is some(number) and copies(shelves, number) > 0 }
+  claim every b in 0..result.size {
+    every a in 0..b { result[a] != result[b] }
+  }
+
+  prove every b in 0..slots.size {
+    every a in 0..b {
+      shelves[slots[a].shelf][slots[a].place] != shelves[slots[b].shelf][slots[b].place]
+    }
+  } by {
+    differ(shelves, slots[a], slots[b])
+  }
+
+  slots.map(slot => some(shelves[slot.shelf][slot.place]))
+}
+
+proof fn differ(shelves: [List<Int>], a: Slot, b: Slot) {
+  require is_on(shelves, a) and is_on(shelves, b) and (a.shelf, a.place) < (b.shelf, b.place)
+  require copies(shelves, shelves[a.shelf][a.place]) <= 1
+  claim shelves[a.shelf][a.place] != shelves[b.shelf][b.place]
 }

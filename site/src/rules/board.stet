@@ -1,0 +1,152 @@
+// The three linked grids as a player sees them, with any number of cells still blank.
+import ./kitchen
+import ./shelves { Shelves, Slot, read_slots, slots_of }
+
+pub type Grid = rack | log | order
+
+// In the rack and the log, `index` counts slots in reading order. In the order, it counts minutes
+// from 0.
+pub data Cell { grid: Grid, index: Int }
+
+pub type Board {
+  pub readonly slots: List<Slot>,
+  pub readonly rack: List<Int?>,
+  pub readonly log: List<Int?>,
+  pub readonly order: List<Int?>,
+}
+  // No grid ever has a number twice, or one that's out of range.
+  claim is_tidy(@rack, @slots.size) and is_tidy(@log, @slots.size) and is_tidy(@order, @slots.size)
+
+pub spec fn is_tidy(entries: [Int?], pans: Int) -> Bool {
+  entries.size == pans and every at, entry in entries {
+    if entry is some(number) {
+      1 <= number <= pans and every other in 0..pans { other == at or entries[other] != entry }
+    }
+  }
+}
+
+// Whether a grid is full, and each number is smaller than the ones just right of it and below it.
+pub spec fn increases(entries: [Int?], slots: [Slot]) -> Bool {
+  entries.size == slots.size and every a, first in slots {
+    every b, second in slots {
+      entries[a] is some(low)
+        and entries[b] is some(high)
+        and if leads(first, second) { low < high }
+    }
+  }
+}
+
+spec fn leads(first: Slot, second: Slot) -> Bool {
+  (second.shelf - first.shelf, second.place - first.place) is (0, 1) | (1, 0)
+}
+
+// The board that a whole shift leaves. The order has to have each size from 1 up, once.
+pub fn finished(order: [Int]) -> Board {
+  require order.all(pan => 1 <= pan <= order.size)
+  claim result.order == order.map(pan => some(pan))
+  claim increases(result.rack, result.slots) and increases(result.log, result.slots)
+  claim every index, slot in result.slots {
+    result.rack[index] == kitchen.after(order).rack[slot.shelf][slot.place]
+      and result.log[index] == kitchen.after(order).log[slot.shelf][slot.place]
+  }
+
+  ending = kitchen.after(order)
+  slots = slots_of(ending.rack)
+  Board {
+    slots,
+    rack: read_slots(ending.rack, slots),
+    log: read_slots(ending.log, slots),
+    order: order.map(pan => some(pan)),
+  }
+}
+
+// A board is solved when replaying its order reproduces both grids exactly.
+pub fn Board.is_solved(self) -> Bool {
+  claim if result { increases(@rack, @slots) and increases(@log, @slots) }
+
+  order = @opening()
+  order.size == @pans() and self == finished(order)
+}
+
+pub fn Board.pans(self) -> Int { @slots.size }
+
+pub fn Board.entries(self, grid: Grid) -> [Int?] {
+  match grid {
+    :rack => @rack
+    :log => @log
+    :order => @order
+  }
+}
+
+pub fn Board.has(self, cell: Cell) -> Bool { 0 <= cell.index < @pans() }
+
+pub fn Board.at(self, cell: Cell) -> Int? { @entries(cell.grid)[cell.index] }
+
+// The cell of a grid that holds a number.
+pub fn Board.find(self, grid: Grid, number: Int) -> Cell? {
+  Cell { grid, index: try @entries(grid).find(some(number)) }
+}
+
+pub fn Board.cells_of(self, grid: Grid) -> List<Cell> {
+  List.filled_by(@pans(), index => Cell { grid, index })
+}
+
+pub fn Board.cells(self) -> List<Cell> { @cells_of(:rack) + @cells_of(:log) + @cells_of(:order) }
+
+pub fn Board.blanks(self) -> List<Cell> { @cells().filter(cell => @at(cell) is none) }
+
+// The numbers that a grid doesn't have yet, from the smallest up.
+pub fn Board.unused(self, grid: Grid) -> List<Int> {
+  List.filled_by(@pans(), at => at + 1).filter(number => not @entries(grid).has(some(number)))
+}
+
+// The washing order as far as its first blank.
+pub fn Board.opening(self) -> List<Int> {
+  var pans = List<Int>()
+  for entry in @order {
+    pan = entry else break
+    pans.push(pan)
+  }
+
+  pans
+}
+
+// The indexes of the slots, a shelf at a time.
+pub fn Board.shelves(self) -> Shelves {
+  var shelves = Shelves()
+  for index, slot in @slots {
+    if slot.place == 0 { shelves.push([]) }
+    shelves[slot.shelf].push(index)
+  }
+
+  shelves
+}
+
+// Sets or clears a cell. There's only one of each number, so it leaves the cell that had it.
+pub fn Board.write(edit self, cell: Cell, entry: Int?) {
+  require @has(cell) and 1 <= (entry else 1) <= @pans()
+  claim @slots == old @slots and @at(cell) == entry
+  claim every other: Cell {
+    if @has(other) and other != cell {
+      was = (old self).at(other)
+      @at(other) == (if other.grid == cell.grid and was == entry { none } else { was })
+    }
+  }
+
+  match cell.grid {
+    :rack => move(edit @rack, cell.index, entry)
+    :log => move(edit @log, cell.index, entry)
+    :order => move(edit @order, cell.index, entry)
+  }
+}
+
+fn move(edit entries: List<Int?>, index: Int, entry: Int?) {
+  if entries.find(entry) is some(previous) { entries[previous] = none }
+  entries[index] = entry
+}
+
+pub fn Board.with_entry(self, cell: Cell, entry: Int?) -> Board {
+  var changed = copy self
+  changed.write(cell, entry)
+  changed
+}
