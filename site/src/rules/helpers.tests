@@ -1,3 +1,4 @@
+import random
 import ./board { Board, Cell, Grid }
 
 // Every washing order of the pans from 1 to `pans`.
@@ -21,4 +22,21 @@ pub fn masked(order: [Int], rack: Str, log: Str, washed: Str) -> Board {
   }
 
   shown
+}
+
+pub type Pans = Int where 1 <= it <= 12
+
+// A random shift's finished board, and the same with a random share of its cells blank.
+pub fn random_boards(pans: Pans, seed: Int) -> (Board, Board) {
+  var rng = random.new(seed)
+  var order = List.filled_by(pans, at => at + 1)
+  rng.shuffle(edit order)
+  whole = board.finished(order)
+  blank_share = 0.2 + 0.7 * rng.float()
+  var shown = copy whole
+  for cell in whole.cells() {
+    if rng.chance(blank_share) { shown.write(cell, none) }
+  }
+
+  (whole, shown)
 }
