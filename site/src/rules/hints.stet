@@ -1,0 +1,144 @@
+// The hint engine. It finds the easiest cell that a board forces, and says why. It never sees the
+// solution.
+import ./board { Board, Cell, Grid }
+import ./pairs
+import ./replay
+import ./rewind { Route, Turn }
+import ./survey { Survey }
+
+// How hard the engine may think. `trials` is how many wrong guesses one step may have to rule out.
+pub data Skill { trials: Int, knows_pairs: Bool }
+
+pub data Guess { cell: Cell, number: Int }
+
+// What goes wrong once a guess is written in.
+pub type Objection =
+  | dead_end(Cell)
+  | breach(pairs.Breach)
+  | replay(replay.Clash)
+  | rewind(turn: Turn, routes: List<Route>)
+
+pub data Trial { guess: Guess, objection: Objection }
+
+// A step can ask which number goes in a cell, or which cell a number goes in.
+pub type Question = which_number | which_cell
+
+pub type Reason =
+  // Sorting leaves a few answers to the question, and these trials rule out all but one.
+  | only_answer(question: Question, trials: List<Trial>)
+  | rewound(turn: Turn, route: Route)
+  | replayed(minute: Int)
+
+pub data Step { cell: Cell, number: Int, reason: Reason }
+
+// A question, and the answers that sorting allows. Exactly one of them is true.
+data Choice { question: Question, answers: List<Guess> }
+
+pub fn next_step(board: Board, skill: Skill) -> Step? {
+  survey = Survey(board)
+  choices = choices_on(survey).sorted_by(choice => choice.answers.size)
+  if choices.first() is some(choice) and choice.answers is [only] {
+    return Step { cell: only.cell, number: only.number, reason: :only_answer(choice.question, []) }
+  }
+
+  if (by_rewinding(survey) else by_replaying(board)) is some(step) { return step }
+  for choice in choices {
+    if choice.answers.size > skill.trials + 1 { break }
+    if by_trials(board, choice, skill) is some(step) { return step }
+  }
+
+  none
+}
+
+// The steps that the engine takes, one after another, until it's stuck or the board is full.
+pub fn steps(board: Board, skill: Skill) -> List<Step> {
+  var taken = List<Step>(), filled = copy board
+  while next_step(filled, skill) is some(step) {
+    filled.write(step.cell, step.number)
+    taken.push(step)
+  }
+
+  taken
+}
+
+// The board after all of the engine's steps.
+pub fn recovered(board: Board, skill: Skill) -> Board {
+  var filled = copy board
+  for step in steps(board, skill) { filled.write(step.cell, step.number) }
+  filled
+}
+
+fn choices_on(survey: Survey) -> List<Choice> {
+  var by_cell = List<Choice>(), by_number = List<Choice>()
+  for grid in Grid.all {
+    blanks = survey.board.cells_of(grid).filter(cell => survey.board.at(cell) is none)
+    unused = survey.board.unused(grid)
+    guesses = blanks.flat_map(cell => {
+      unused.filter(number => survey.allows(cell, number)).map(number => Guess { cell, number })
+    })
+
+    for cell in blanks {
+      by_cell.push(Choice {
+        question: :which_number,
+        answers: guesses.filter(it => it.cell == cell),
+      })
+    }
+
+    for number in unused {
+      by_number.push(Choice {
+        question: :which_cell,
+        answers: guesses.filter(it => it.number == number),
+      })
+    }
+  }
+
+  by_cell + by_number
+}
+
+// Undoing a minute ties a slot of the rack to a minute of the order, so either fills the other.
+fn by_rewinding(survey: Survey) -> Step? {
+  turn = try rewind.next_turn(survey)
+  :lifts(route) = turn.outcome else return none
+  (lifted, washed) = (turn.lifted(route), turn.washed())
+  if survey.board.at(lifted) is some(number) {
+    return Step { cell: washed, number, reason: :rewound(turn, route) }
+  }
+
+  Step { cell: lifted, number: try survey.board.at(washed), reason: :rewound(turn, route) }
+}
+
+fn by_replaying(board: Board) -> Step? {
+  findings = replay.run(board).findings
+  finding = try findings.first_where(it => board.at(it.cell) is none)
+  Step { cell: finding.cell, number: finding.number, reason: :replayed(finding.minute) }
+}
+
+fn by_trials(board: Board, choice: Choice, skill: Skill) -> Step? {
+  var trials = List<Trial>(), survivor: Guess? = none
+  for guess in choice.answers {
+    if objection_to(board, guess, skill) is some(objection) {
+      trials.push(Trial { guess, objection })
+    } else if survivor is none {
+      survivor = guess
+    } else {
+      return none
+    }
+  }
+
+  Guess { cell, number } = try survivor
+  Step { cell, number, reason: :only_answer(choice.question, trials) }
+}
+
+// The objections that are quickest for a person to check come first.
+fn objection_to(board: Board, guess: Guess, skill: Skill) -> Objection? {
+  survey = Survey(board.with_entry(guess.cell, guess.number))
+  if survey.dead_end(guess.cell.grid) is some(cell) { return :dead_end(cell) }
+  if skill.knows_pairs and pairs.breach_near(survey, guess.cell, guess.number) is some(breach) {
+    return :breach(breach)
+  }
+
+  if replay.run(survey.board).clash is some(clash) { return :replay(clash) }
+  turn = try rewind.turns(survey).pop()
+  :clashes(routes) = turn.outcome else return none
+  :rewind(turn, routes)
+}
