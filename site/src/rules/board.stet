@@ -43,7 +43,7 @@ spec fn leads(first: Slot, second: Slot) -> Bool {
 // The board that a whole shift leaves. The order has to have each size from 1 up, once.
 pub fn finished(order: [Int]) -> Board {
   require order.all(pan => 1 <= pan <= order.size)
-  claim result.order == order.map(pan => some(pan))
+  claim result.order == order.map(pan => some(pan)) and result.is_full()
   claim increases(result.rack, result.slots) and increases(result.log, result.slots)
   claim every index, slot in result.slots {
     result.rack[index] == kitchen.after(order).rack[slot.shelf][slot.place]
@@ -62,11 +62,15 @@ pub fn finished(order: [Int]) -> Board {
 
 // A board is solved when replaying its order reproduces both grids exactly.
 pub fn Board.is_solved(self) -> Bool {
-  claim if result { increases(@rack, @slots) and increases(@log, @slots) }
+  claim if result {
+    @is_full() and increases(@rack, @slots) and increases(@log, @slots)
+  }
 
   order = @opening()
   order.size == @pans() and self == finished(order)
 }
+
+pub fn Board.is_full(self) -> Bool { not (@rack.has(none) or @log.has(none) or @order.has(none)) }
 
 pub fn Board.pans(self) -> Int { @slots.size }
 
@@ -102,6 +106,9 @@ pub fn Board.unused(self, grid: Grid) -> List<Int> {
 
 // The washing order as far as its first blank.
 pub fn Board.opening(self) -> List<Int> {
+  claim result.size <= @pans() and every at, pan in result { @order[at] == pan }
+  claim result.size == @pans() or @order[result.size] is none
+
   var pans = List<Int>()
   for entry in @order {
     pan = entry else break

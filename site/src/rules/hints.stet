@@ -31,6 +31,10 @@ pub type Reason =
 
 pub data Step { cell: Cell, number: Int, reason: Reason }
 
+pub fn Step.trials(self) -> List<Trial> {
+  if @reason is :only_answer(_, trials) { trials } else { [] }
+}
+
 // A question, and the answers that sorting allows. Exactly one of them is true.
 data Choice { question: Question, answers: List<Guess> }
 
@@ -63,6 +67,7 @@ pub fn steps(board: Board, skill: Skill) -> List<Step> {
 
 // The board after all of the engine's steps.
 pub fn recovered(board: Board, skill: Skill) -> Board {
+  if board.is_full() { return board }
   var filled = copy board
   for step in steps(board, skill) { filled.write(step.cell, step.number) }
   filled
