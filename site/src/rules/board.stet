@@ -8,6 +8,9 @@ pub type Grid = rack | log | order
 // from 0.
 pub data Cell { grid: Grid, index: Int }
 
+// A number for a cell, which may or may not be the true one.
+pub data Guess { cell: Cell, number: Int }
+
 pub type Board {
   pub readonly slots: List<Slot>,
   pub readonly rack: List<Int?>,

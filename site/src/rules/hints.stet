@@ -1,6 +1,6 @@
 // The hint engine. It finds the easiest cell that a board forces, and says why. It never sees the
 // solution.
-import ./board { Board, Cell, Grid }
+import ./board { Board, Cell, Grid, Guess }
 import ./pairs
 import ./replay
 import ./rewind { Route, Turn }
@@ -8,8 +8,6 @@ import ./survey { Survey }
 
 // How hard the engine may think. `trials` is how many wrong guesses one step may have to rule out.
 pub data Skill { trials: Int, knows_pairs: Bool }
-
-pub data Guess { cell: Cell, number: Int }
 
 // What goes wrong once a guess is written in.
 pub type Objection =
