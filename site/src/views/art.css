@@ -1,0 +1,22 @@
+.square { display: block; width: 100%; height: 100%; overflow: visible }
+.number { font-weight: 700; text-anchor: middle; dominant-baseline: central }
+
+.pan {
+  --enamel: oklch(var(--lightness) 0.15 var(--hue));
+  --edge: oklch(calc(var(--lightness) - 0.24) 0.09 var(--hue));
+  stroke-linecap: round;
+  stroke-linejoin: round;
+}
+
+.enamel { fill: var(--enamel); stroke: var(--edge); stroke-width: 2 }
+.handle { stroke: light-dark(#40372f, #b9b0a4); stroke-width: 6.5 }
+.knob { fill: light-dark(#40372f, #b9b0a4) }
+.rim { stroke: var(--edge); stroke-width: 5 }
+.shine { stroke: #fff; stroke-width: 2.5; opacity: 0.4 }
+.badge-disc { fill: var(--cream) }
+.pan .number { fill: #2c2a26; letter-spacing: -0.05em }
+
+.timer { fill: none; stroke: currentColor }
+.dial { stroke-width: 2; opacity: 0.4 }
+.sweep { stroke-width: 6; stroke-linecap: round }
+.timer .number { fill: currentColor; stroke: none }
