@@ -20,6 +20,7 @@
   --yellow-chalk: #ffd978;
   --steel: light-dark(#d9dee1, #39444a);
   --dark-steel: light-dark(#a3adb3, #59666d);
+  --cabinet: light-dark(#1f4f4a, #173835);
   --cream: #fff8e8;
   --chosen: #f2a516;
   --wrong: light-dark(#c9302c, #ff8a80);

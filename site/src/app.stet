@@ -1,5 +1,6 @@
 // The Dishwasher's Rack: a logic puzzle about a rack where each new pan bumps a larger one down.
 import site
+import ./views/pad
 import ./views/play
 
 const config = site.Config { base: "./" }
@@ -11,7 +12,7 @@ view Page() {
       <h1>"The Dishwasher’s Rack"</h1>
     </header>
     <main>
-      <div class="kitchen"><play.Grids/></div>
+      <div class="kitchen"><play.Grids/><pad.Pad/></div>
     </main>
   </div>
 }

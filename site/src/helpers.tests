@@ -8,3 +8,24 @@ pub fn drawn(tab: BrowserTab, grid: Str) -> Text {
 
   numbers.join(" ")
 }
+
+pub fn cell(grid: Str, index: Int) -> Text { css("#cell-{grid}-{index}") }
+
+pub fn write(tab: BrowserTab, grid: Str, index: Int, number: Int) {
+  tab.click(cell(grid, index))
+  tab.click("Write {if grid == "log" { "minute" } else { "pan" }} {number}")
+}
+
+// The cells that have a class, by their labels.
+pub fn marked(tab: BrowserTab, class: Str) -> List<Text> {
+  var labels = List<Text>()
+  for grid in ["rack", "log", "order"] {
+    for index in 0..tab.count(css(".cell.in-{grid}")) {
+      if tab.count(css("#cell-{grid}-{index}.{class}")) > 0 {
+        labels.push(tab.name_of(cell(grid, index)))
+      }
+    }
+  }
+
+  labels
+}

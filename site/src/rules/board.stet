@@ -107,6 +107,16 @@ pub fn Board.unused(self, grid: Grid) -> List<Int> {
   List.filled_by(@pans(), at => at + 1).filter(number => not @entries(grid).has(some(number)))
 }
 
+// Whether cells of two different grids are about the same slot, the same pan or the same minute.
+pub fn Board.are_linked(self, a: Cell, b: Cell) -> Bool {
+  match (a.grid, b.grid) {
+    (:rack, :log) => a.index == b.index
+    (:rack, :order) => @at(a) is not none and @at(a) == @at(b)
+    (:log, :order) => @at(a) == b.index + 1
+    else => a.grid != b.grid and @are_linked(b, a)
+  }
+}
+
 // The washing order as far as its first blank.
 pub fn Board.opening(self) -> List<Int> {
   claim result.size <= @pans() and every at, pan in result { @order[at] == pan }

@@ -35,3 +35,31 @@
   line-height: 1;
   color: var(--faint-ink);
 }
+
+.cell:hover::before { background: color-mix(in srgb, currentColor 9%, transparent) }
+.cell.linked::before { background: color-mix(in srgb, var(--chosen) 20%, transparent) }
+.cell.selected::before { border: 3px solid var(--chosen); background: color-mix(in srgb, var(--chosen) 28%, transparent) }
+.cell.misplaced::before { background: repeating-linear-gradient(135deg, color-mix(in srgb, var(--wrong) 45%, transparent) 0 4px, transparent 0 9px) }
+.cell.misplaced:not(.selected)::before { border: 2px solid var(--wrong) }
+.cell:focus-visible { outline: 2px solid currentColor; outline-offset: -1px }
+.cell:not(.clue) > :global(svg) { animation: set-down 0.22s ease-out }
+
+@keyframes set-down {
+  from { translate: 0 -18%; opacity: 0 }
+  70% { translate: 0 2%; opacity: 1 }
+}
+
+.notes {
+  position: absolute;
+  inset: 20% 8% 6%;
+  display: flex;
+  flex-wrap: wrap;
+  place-content: center;
+  gap: 0 0.4em;
+  font-size: 25cqw;
+  font-style: italic;
+  font-weight: 500;
+  line-height: 1.1;
+}
+
+.notes.many { font-size: 18cqw }

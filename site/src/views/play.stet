@@ -22,19 +22,44 @@ pub view Grids() {
 }
 
 view CellButton(cell: Cell) {
-  live entry = session.game.board.at(cell)
-  live is_clue = session.game.is_clue(cell)
-  live content = @entry.map(number => words.number_name(cell.grid, number)) else "blank"
+  live board = session.game.board
+  live notes = session.game.notes_in(cell)
 
   <button
-    id="cell-{cell.grid.name}-{cell.index}"
+    id={id_of(cell)}
     class="plain cell in-{cell.grid.name}"
-    class.clue={@is_clue}
-    aria-label="{words.capitalized(words.cell_name(cell))}: {@content}{if @is_clue { ", a clue" } else { "" }}"
+    class.clue={session.game.is_clue(cell)}
+    class.selected={cell == session.selected}
+    class.linked={@board.are_linked(cell, session.selected)}
+    class.misplaced={session.misplaced.has(cell)}
+    aria-label={describe(cell)}
+    on.click={session.select(cell)}
   >
     if cell.grid != :order { <span class="letter">{words.letter(cell.index)}</span> }
-    if @entry is some(number) {
-      <art.Token key={number} grid={cell.grid} number={number} pans={session.game.board.pans()}/>
+    if @board.at(cell) is some(number) {
+      <art.Token key={number} grid={cell.grid} number={number} pans={@board.pans()}/>
+    } else if not @notes.is_empty() {
+      <span class="notes" class.many={@notes.size > 4}>
+        for number in @notes { <span>"{number}"</span> }
+      </span>
     }
   </button>
+}
+
+fn id_of(cell: Cell) -> HtmlName { "cell-{cell.grid.name}-{cell.index}" }
+
+// All that a cell shows, for someone who can't see it.
+fn describe(cell: Cell) -> Text {
+  game = session.game
+  notes = game.notes_in(cell).map(number => "{number}")
+  var text = "{words.capitalized(words.cell_name(cell))}: "
+  if game.board.at(cell) is some(number) {
+    text += words.number_name(cell.grid, number)
+  } else {
+    text += if notes.is_empty() { "blank" } else { "maybe {notes.join(" or ")}" }
+  }
+
+  if game.is_clue(cell) { text += ", a clue" }
+  if session.misplaced.has(cell) { text += ", out of order" }
+  text
 }

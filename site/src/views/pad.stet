@@ -1,0 +1,40 @@
+// The numbers to write in the selected cell, and the tools beside them.
+import icons { Icon }
+import ../session
+import ../words
+import ./art
+
+pub view Pad() {
+  live grid = session.selected.grid
+  live pans = session.game.board.pans()
+
+  <div class="pad">
+    <div class="keys" class.long={@pans > 7} style.--pans={@pans} role="group" aria-label="Numbers">
+      for number in 1..=@pans {
+        <button
+          class="plain key"
+          class.used={session.game.board.find(@grid, number) is not none}
+          aria-label="{if session.is_noting { "Note" } else { "Write" }} {words.number_name(@grid, number)}"
+          disabled={not session.can_write(number)}
+          on.click={session.write(number)}
+        >
+          <art.Token grid={@grid} number={number} pans={@pans}/>
+        </button>
+      }
+    </div>
+    <div class="tools">
+      <button aria-pressed={session.is_noting} on.click={session.toggle_noting()}>
+        <Icon name={icons.pencil}/>"Notes"
+      </button>
+      <button disabled={session.game.is_clue(session.selected)} on.click={session.erase()}>
+        <Icon name={icons.eraser}/>"Erase"
+      </button>
+      <button disabled={not session.can_undo} on.click={session.undo()}>
+        <Icon name={icons.undo_2}/>"Undo"
+      </button>
+      <button disabled={not session.can_redo} on.click={session.redo()}>
+        <Icon name={icons.redo_2}/>"Redo"
+      </button>
+    </div>
+  </div>
+}
