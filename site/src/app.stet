@@ -1,12 +1,13 @@
 // The Dishwasher's Rack: a logic puzzle about a rack where each new pan bumps a larger one down.
 import site
+import ./keyboard
 import ./views/pad
 import ./views/play
 
 const config = site.Config { base: "./" }
 
 view Page() {
-  <div class="page">
+  <div class="page" on.keydown={keyboard.press(event)}>
     <header>
       <img class="logo" src="icon.svg" alt=""/>
       <h1>"The Dishwasher’s Rack"</h1>

@@ -8,6 +8,9 @@ import ./rules/survey
 pub var game = Game(puzzle.generate(:breakfast, 1))
 pub var selected = Cell { grid: :rack, index: 0 }
 pub var is_noting = false
+
+// This goes up with every change to the game, so that others can tell whether there has been one.
+pub var moves = 0
 var history = History<Game>.new()
 
 pub live is_solved = @game.board.is_solved()
@@ -43,12 +46,15 @@ pub fn erase() {
 fn move_to(take next: Game) {
   if @is_solved or next == @game { return }
   @history.record(replace(edit @game, next))
+  changed()
 }
 
 pub fn undo() {
-  if @can_undo { @history.undo(edit @game) }
+  if @can_undo and @history.undo(edit @game) { changed() }
 }
 
 pub fn redo() {
-  if @can_redo { @history.redo(edit @game) }
+  if @can_redo and @history.redo(edit @game) { changed() }
 }
+
+fn changed() { @moves += 1 }

@@ -33,6 +33,7 @@ view CellButton(cell: Cell) {
     class.linked={@board.are_linked(cell, session.selected)}
     class.misplaced={session.misplaced.has(cell)}
     aria-label={describe(cell)}
+    tabindex={if cell == session.selected { 0 } else { -1 }}
     on.click={session.select(cell)}
   >
     if cell.grid != :order { <span class="letter">{words.letter(cell.index)}</span> }
@@ -46,7 +47,7 @@ view CellButton(cell: Cell) {
   </button>
 }
 
-fn id_of(cell: Cell) -> HtmlName { "cell-{cell.grid.name}-{cell.index}" }
+pub fn id_of(cell: Cell) -> HtmlName { "cell-{cell.grid.name}-{cell.index}" }
 
 // All that a cell shows, for someone who can't see it.
 fn describe(cell: Cell) -> Text {

@@ -1,0 +1,30 @@
+import test_tabs { open_tab }
+import ./helpers { cell, drawn }
+
+with test_tabs
+
+test "the arrows cross between the grids, and digits are written where they lead" {
+  tab = open_tab("/")
+  for key in ["1", "right", "3", "right", "1", "down", "down", "5", "down", "left", "4"] {
+    tab.press(key)
+  }
+
+  expect drawn(tab, "rack") == "1 3 . 4 ."
+  expect drawn(tab, "log") == "1 . 3 4 5"
+  expect drawn(tab, "order") == ". . . 4 3"
+  expect tab.is_focused(cell("order", 3))
+}
+
+test "digits that aren't pans, or that are clues, do nothing" {
+  tab = open_tab("/")
+  for key in ["0", "6", "4", "x", "ctrl+1"] { tab.press(key) }
+  expect drawn(tab, "rack") == ". . . 4 ." and tab.is_disabled("Undo")
+}
+
+test "keys erase, undo, redo and take notes" {
+  tab = open_tab("/")
+  for key in ["1", "backspace", "2", "delete", "ctrl+z"] { tab.press(key) }
+  expect drawn(tab, "rack") == "2 . . 4 ."
+  for key in ["ctrl+shift+z", "n", "1", "2"] { tab.press(key) }
+  expect tab.is_visible("Rack slot A: maybe 1 or 2")
+}
