@@ -3,6 +3,7 @@ header { display: flex; flex-wrap: wrap; align-items: center; gap: 0.5rem 0.75re
 h1 { margin: 0 auto 0 0; font-size: 1.5rem; white-space: nowrap }
 .logo { width: 2.25rem; height: 2.25rem }
 main { display: grid; grid-template-columns: minmax(0, 1fr) 22rem; align-items: start; gap: 1.25rem }
+aside { display: grid; grid-template-columns: minmax(0, 1fr); gap: 0.7rem }
 
 .kitchen {
   display: flex;

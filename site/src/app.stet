@@ -1,7 +1,10 @@
 // The Dishwasher's Rack: a logic puzzle about a rack where each new pan bumps a larger one down.
 import site
+import widgets/toasts
+import widgets/tooltips
 import ./keyboard
 import ./views/pad
+import ./views/picker
 import ./views/play
 
 const config = site.Config { base: "./" }
@@ -11,9 +14,13 @@ view Page() {
     <header>
       <img class="logo" src="icon.svg" alt=""/>
       <h1>"The Dishwasher’s Rack"</h1>
+      <picker.Levels/>
     </header>
     <main>
       <div class="kitchen"><play.Grids/><pad.Pad/></div>
+      <aside><picker.Shifts/></aside>
     </main>
+    <toasts.ToastList/>
+    <tooltips.Tooltips/>
   </div>
 }

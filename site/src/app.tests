@@ -1,5 +1,5 @@
 import test_tabs { css, open_tab }
-import ./helpers { cell, drawn, marked, write }
+import ./helpers { cell, drawn, marked, fill }
 
 with test_tabs
 
@@ -14,10 +14,10 @@ test "the first screen shows the clues of the first breakfast" {
 
 test "a pan is written, moved and erased" {
   tab = open_tab("/")
-  write(tab, "order", 0, 5)
-  write(tab, "log", 0, 1)
+  fill(tab, "order", 0, 5)
+  fill(tab, "log", 0, 1)
   expect drawn(tab, "order") == "5 . . . 3" and drawn(tab, "log") == "1 . 3 4 ."
-  write(tab, "order", 2, 5)
+  fill(tab, "order", 2, 5)
   expect drawn(tab, "order") == ". . 5 . 3"
   tab.click("Erase")
   expect drawn(tab, "order") == ". . . . 3"
@@ -34,8 +34,8 @@ test "undo and redo go a move at a time, and a move that changes nothing isn't o
   tab = open_tab("/")
   tab.click("Erase")
   expect tab.is_disabled("Undo")
-  write(tab, "rack", 0, 1)
-  write(tab, "rack", 1, 1)
+  fill(tab, "rack", 0, 1)
+  fill(tab, "rack", 1, 1)
   tab.click("Write pan 1")
   tab.click("Undo")
   expect drawn(tab, "rack") == "1 . . 4 ."
@@ -51,16 +51,16 @@ test "notes are penciled in and out" {
   expect tab.texts(css(".notes span")) == ["2", "3"]
   expect tab.is_visible("Rack slot B: maybe 2 or 3") and drawn(tab, "rack") == ". . . 4 ."
   tab.click("Notes")
-  write(tab, "rack", 2, 2)
+  fill(tab, "rack", 2, 2)
   expect tab.texts(css(".notes span")) == ["3"]
 }
 
 test "pans that are out of order are marked" {
   tab = open_tab("/")
-  write(tab, "rack", 1, 5)
+  fill(tab, "rack", 1, 5)
   expect marked(tab, "misplaced")
     == ["Rack slot B: pan 5, out of order", "Rack slot D: pan 4, a clue, out of order"]
-  write(tab, "rack", 4, 5)
+  fill(tab, "rack", 4, 5)
   expect marked(tab, "misplaced").is_empty()
 }
 
@@ -68,6 +68,6 @@ test "the selected cell lights up its slot, its pan and its minute in the other 
   tab = open_tab("/")
   tab.click(cell("log", 3))
   expect marked(tab, "linked") == ["Rack slot D: pan 4, a clue", "Minute 4 of the order: blank"]
-  write(tab, "order", 2, 4)
+  fill(tab, "order", 2, 4)
   expect marked(tab, "linked") == ["Rack slot D: pan 4, a clue", "Log slot C: minute 3, a clue"]
 }

@@ -11,7 +11,7 @@ pub fn drawn(tab: BrowserTab, grid: Str) -> Text {
 
 pub fn cell(grid: Str, index: Int) -> Text { css("#cell-{grid}-{index}") }
 
-pub fn write(tab: BrowserTab, grid: Str, index: Int, number: Int) {
+pub fn fill(tab: BrowserTab, grid: Str, index: Int, number: Int) {
   tab.click(cell(grid, index))
   tab.click("Write {if grid == "log" { "minute" } else { "pan" }} {number}")
 }

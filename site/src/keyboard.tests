@@ -1,4 +1,4 @@
-import test_tabs { open_tab }
+import test_tabs { open_tab, wait }
 import ./helpers { cell, drawn }
 
 with test_tabs
@@ -27,4 +27,31 @@ test "keys erase, undo, redo and take notes" {
   expect drawn(tab, "rack") == "2 . . 4 ."
   for key in ["ctrl+shift+z", "n", "1", "2"] { tab.press(key) }
   expect tab.is_visible("Rack slot A: maybe 1 or 2")
+}
+
+// In the first banquet, rack slots A and B are blank, and no clue in the rack is 1, 2, 10 or 12.
+test "two quick digits are one number, and one step to undo" {
+  tab = open_tab("/?shift=banquet-1")
+  for key in ["1", "right", "1", "2"] { tab.press(key) }
+  expect drawn(tab, "rack").starts_with("1 12 8 ")
+  tab.press("ctrl+z")
+  expect drawn(tab, "rack").starts_with("1 . 8 ")
+}
+
+test "a pause or another move parts two digits" {
+  tab = open_tab("/?shift=banquet-1")
+  tab.press("1")
+  wait(1s)
+  tab.press("2")
+  expect drawn(tab, "rack").starts_with("2 . 8 ")
+  for key in ["1", "right", "2"] { tab.press(key) }
+  expect drawn(tab, "rack").starts_with("1 2 8 ")
+  for key in ["1", "ctrl+z", "0"] { tab.press(key) }
+  expect drawn(tab, "rack").starts_with("1 2 8 ")
+}
+
+test "typing a shift's number writes nothing on the board" {
+  tab = open_tab("/")
+  tab.press_in("Shift", "1")
+  expect drawn(tab, "rack") == ". . . 4 ."
 }

@@ -1,12 +1,19 @@
 // The game that's on the screen, and everything that the player can do to it.
+import router
+import storage
 import extra/undo { History }
 import ./rules/board { Cell, Guess }
 import ./rules/game { Game }
+import ./rules/progress { Progress, Shift, sheet_of }
 import ./rules/puzzle
 import ./rules/survey
 
-pub var game = Game(puzzle.generate(:breakfast, 1))
-pub var selected = Cell { grid: :rack, index: 0 }
+live saved = storage.slot("dishwashers-rack", Progress {}, on.outside_change: catch_up())
+pub live progress = @saved.value
+
+pub var shift = first_shift()
+pub var game = saved_game(@shift)
+pub var selected = first_blank(@game)
 pub var is_noting = false
 
 // This goes up with every change to the game, so that others can tell whether there has been one.
@@ -14,9 +21,60 @@ pub var moves = 0
 var history = History<Game>.new()
 
 pub live is_solved = @game.board.is_solved()
+pub live is_untouched = @game.board == @game.puzzle.clues and @game.notes.is_empty()
 pub live misplaced = survey.misplaced(@game.board)
 pub live can_undo = @history.can_undo() and not @is_solved
 pub live can_redo = @history.can_redo() and not @is_solved
+
+// A link's shift comes before the one that was last played.
+fn first_shift() -> Shift {
+  Shift.from_name(router.query("shift") else "") else @progress.latest(@progress.level)
+}
+
+fn saved_game(wanted: Shift) -> Game {
+  @progress.sheet(wanted).played_on(puzzle.generate(wanted.level, wanted.number))
+}
+
+fn first_blank(game: Game) -> Cell {
+  game.board.blanks().first() else Cell { grid: :rack, index: 0 }
+}
+
+// The address always names the open shift, so that it can be shared.
+task remember_shift {
+  restart on @shift
+
+  current = copy @shift
+  router.replace("?shift={current.name()}")
+  @saved.change(it => it.visit(current))
+}
+
+pub fn open(take wanted: Shift) {
+  if wanted == @shift { return }
+  @shift = wanted
+  adopt(saved_game(@shift))
+  @selected = first_blank(@game)
+  @is_noting = false
+}
+
+// Another tab may have played this same shift.
+fn catch_up() {
+  sheet = @progress.sheet(@shift)
+  if sheet != sheet_of(@game) { adopt(sheet.played_on(@game.puzzle)) }
+}
+
+// Takes up a game that the moves in the history didn't lead to.
+fn adopt(take other: Game) {
+  @game = other
+  @history.clear()
+  @moves += 1
+}
+
+// Undo brings the work back, even if the puzzle was solved.
+pub fn start_over() {
+  @history.record(replace(edit @game, Game(@game.puzzle)))
+  @selected = first_blank(@game)
+  changed()
+}
 
 pub fn select(cell: Cell) { @selected = cell }
 
@@ -57,4 +115,8 @@ pub fn redo() {
   if @can_redo and @history.redo(edit @game) { changed() }
 }
 
-fn changed() { @moves += 1 }
+fn changed() {
+  @moves += 1
+  (name, sheet) = (@shift.name(), sheet_of(@game))
+  @saved.change(it => it.sheets[name] = copy sheet)
+}

@@ -1,0 +1,74 @@
+// What's kept between visits. A puzzle isn't saved, since its level and number make it again.
+import json { Json }
+import ./board { Guess }
+import ./game { Game }
+import ./puzzle { Level, Puzzle }
+
+pub type ShiftNumber = Int where 1 <= it <= 9999, "Shifts are numbered from 1 to 9999."
+
+pub data Shift { level: Level, number: ShiftNumber }
+
+// The name that a shift has in a link and in storage, such as "lunch-12".
+pub fn Shift.name(self) -> Text { "{@level.name}-{@number}" }
+
+pub fn Shift.from_name(name: Str) -> Shift? {
+  (level, some(number)) = name.cut('-') else return none
+  Shift { level: try Level.from_name(level), number: try ShiftNumber.of(try number.to_int()) }
+}
+
+// The player's work on one shift.
+pub data Sheet { entries: List<Guess> = [], notes: List<Guess> = [], is_solved: Bool = false }
+pub Sheet is Json
+
+pub fn sheet_of(game: Game) -> Sheet {
+  Sheet { entries: game.entries(), notes: game.notes, is_solved: game.board.is_solved() }
+}
+
+// Saved text may have been tampered with, so it's played back as moves, which a game can refuse.
+pub fn Sheet.played_on(self, take puzzle: Puzzle) -> Game {
+  var game = Game(puzzle)
+  for note in @notes { game.toggle_note(note) }
+  for entry in @entries { game.enter(entry) }
+  game
+}
+
+pub data Progress {
+  level: Level = :breakfast,
+  // The shift that was last open at each level, by the level's name.
+  numbers: Map<Text, ShiftNumber> = Map(),
+  sheets: Map<Text, Sheet> = Map(),
+}
+
+pub Progress is Json
+
+pub fn Progress.latest(self, level: Level) -> Shift {
+  Shift { level, number: @numbers.get(level.name) else 1 }
+}
+
+pub fn Progress.visit(edit self, shift: Shift) {
+  @level = shift.level
+  @numbers[shift.level.name] = shift.number
+}
+
+pub fn Progress.sheet(self, shift: Shift) -> Sheet { @sheets.get(shift.name()) else Sheet {} }
+
+pub fn Progress.solved_count(self, level: Level) -> Int {
+  @sheets.count((name, sheet) => sheet.is_solved and Shift.from_name(name)?.level == level)
+}
+
+test "a shift's name reads back" (shift: Shift) { expect Shift.from_name(shift.name()) == shift }
+
+test "other names are refused" {
+  for name in [
+    "", "lunch", "lunch-", "lunch-0", "lunch--1", "lunch-10000", "brunch-1", "lunch-1-2",
+  ] {
+    expect Shift.from_name(name) is none
+  }
+}
+
+test "any sheet gives a game that keeps its clues, and is saved as it is" (sheet: Sheet) {
+  breakfast = puzzle.generate(:breakfast, 1)
+  game = sheet.played_on(breakfast)
+  expect game.board.rack[3] == 4 and game.board.order[4] == 3
+  expect sheet_of(game).played_on(breakfast) == game
+}

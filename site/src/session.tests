@@ -1,0 +1,107 @@
+import test_tabs { open_tab, wait }
+import ./helpers { drawn, fill }
+
+with test_tabs
+
+const breakfast = "Breakfast, 5 pans, 0 solved"
+const lunch = "Lunch, 7 pans, 0 solved"
+
+test "each level keeps its own shift, and each shift its own work" {
+  tab = open_tab("/")
+  fill(tab, "rack", 0, 1)
+  tab.click(lunch)
+  expect drawn(tab, "order") == ". 3 . 1 . . ." and tab.is_disabled("Undo")
+  tab.click("Next shift")
+  expect tab.address().ends_with("?shift=lunch-2")
+  tab.click(breakfast)
+  expect drawn(tab, "rack") == "1 . . 4 ." and tab.is_disabled("Previous shift")
+  tab.click(lunch)
+  expect tab.value("Shift") == "2"
+}
+
+test "a new visit carries on where the last one stopped" {
+  tab = open_tab("/")
+  tab.click(lunch)
+  fill(tab, "order", 0, 7)
+  tab.click("Notes")
+  tab.press("right")
+  tab.press("right")
+  tab.press("2")
+  tab.visit("/")
+  expect drawn(tab, "order") == "7 3 . 1 . . ."
+  expect tab.is_visible("Minute 3 of the order: maybe 2")
+}
+
+test "a copied link opens the same puzzle for a friend, without the answers" {
+  tab = open_tab("/?shift=dinner-1")
+  fill(tab, "rack", 0, 1)
+  tab.click("Copy a link to this shift")
+  link = tab.copied() else ""
+  expect link.starts_with("http") and link.ends_with("/?shift=dinner-1")
+  friend = open_tab("/?shift=dinner-1", browser: "friend")
+  expect drawn(friend, "rack") == ". . . . . . 3 7 ."
+}
+
+test "a broken link falls back to the usual shift" {
+  tab = open_tab("/?shift=brunch-0")
+  expect tab.address().ends_with("?shift=breakfast-1")
+}
+
+test "a shift's number can be typed, if there is such a shift" {
+  tab = open_tab("/")
+  for (typed, opened) in [("40", 40), ("0", 40), ("soon", 40), ("9999", 9999)] {
+    tab.type("Shift", typed)
+    tab.press("enter")
+    expect tab.address().ends_with("?shift=breakfast-{opened}")
+    tab.press("tab")
+    expect tab.value("Shift") == "{opened}"
+  }
+
+  expect tab.is_disabled("Next shift")
+}
+
+test "starting over can be undone" {
+  tab = open_tab("/")
+  expect tab.is_disabled("Start over")
+  fill(tab, "rack", 0, 1)
+  tab.click("Start over")
+  expect drawn(tab, "rack") == ". . . 4 ."
+  tab.click("Undo")
+  expect drawn(tab, "rack") == "1 . . 4 ."
+}
+
+test "two tabs on one shift share their moves, and neither can undo the other's" {
+  first = open_tab("/")
+  second = open_tab("/")
+  fill(first, "rack", 0, 1)
+  fill(second, "rack", 4, 5)
+  wait(1s)
+  expect drawn(first, "rack") == "1 . . 4 5" and drawn(second, "rack") == "1 . . 4 5"
+  expect first.is_disabled("Undo") and second.is_enabled("Undo")
+}
+
+test "two tabs on different shifts leave each other alone" {
+  first = open_tab("/?shift=breakfast-1")
+  second = open_tab("/?shift=lunch-1")
+  fill(first, "rack", 0, 1)
+  fill(second, "order", 0, 7)
+  wait(1s)
+  expect first.is_enabled("Undo")
+  for tab in [first, second] { tab.reload() }
+  expect drawn(first, "rack") == "1 . . 4 ." and drawn(second, "order") == "7 3 . 1 . . ."
+}
+
+test "the game goes on when nothing can be saved" {
+  tab = open_tab("/")
+  tab.set_storage_full(true)
+  fill(tab, "rack", 0, 1)
+  fill(tab, "rack", 4, 5)
+  expect drawn(tab, "rack") == "1 . . 4 5"
+}
+
+test "storage that can't be read is a fresh start" {
+  tab = open_tab("/")
+  tab.store(:local, "dishwashers-rack", "not json")
+  tab.reload()
+  expect drawn(tab, "rack") == ". . . 4 ."
+}

@@ -1,0 +1,89 @@
+// Choosing a level, and a shift within it.
+import browser
+import icons { Icon }
+import widgets/toasts
+import ../rules/progress { Shift, ShiftNumber }
+import ../rules/puzzle { Level }
+import ../session
+
+pub view Levels() {
+  <div class="segmented levels" role="group" aria-label="Level">
+    for level in Level.all {
+      solved = session.progress.solved_count(level)
+      <button
+        aria-label="{level.title}, {level.pans} pans, {solved} solved"
+        aria-pressed={level == session.shift.level}
+        on.click={session.open(session.progress.latest(level))}
+      >
+        {level.title}
+        <small>
+          "{level.pans} pans" if solved > 0 { <b>" ✓{solved}"</b> }
+        </small>
+      </button>
+    }
+  </div>
+}
+
+pub view Shifts() {
+  live number = session.shift.number
+
+  <div class="shifts">
+    <button
+      class="ghost icon"
+      aria-label="Previous shift"
+      data-tip="Previous shift"
+      disabled={@number == 1}
+      on.click={go_to(@number - 1)}
+    >
+      <Icon name={icons.chevron_left}/>
+    </button>
+    <label>
+      "Shift"
+      <input
+        inputmode="numeric"
+        key={session.shift.name()}
+        value={@number}
+        on.change={go_to(value)}
+      />
+    </label>
+    <button
+      class="ghost icon"
+      aria-label="Next shift"
+      data-tip="Next shift"
+      disabled={ShiftNumber.of(@number + 1) is none}
+      on.click={go_to(@number + 1)}
+    >
+      <Icon name={icons.chevron_right}/>
+    </button>
+    <button
+      class="ghost icon end"
+      aria-label="Start over"
+      data-tip="Start over"
+      disabled={session.is_untouched}
+      on.click={session.start_over()}
+    >
+      <Icon name={icons.rotate_ccw}/>
+    </button>
+    <button
+      class="ghost icon"
+      aria-label="Copy a link to this shift"
+      data-tip="Copy a link to this shift"
+      on.click={await share()}
+    >
+      <Icon name={icons.link}/>
+    </button>
+  </div>
+}
+
+fn go_to(wanted: Int) {
+  number = ShiftNumber.of(wanted) else return
+  session.open(Shift { ..session.shift, number })
+}
+
+fn share() {
+  if await Clipboard.write(window.location.href) {
+    toasts.show("Link copied. It opens this puzzle, without your answers.", kind: :success)
+  } else {
+    toasts.show("This browser wouldn’t copy it. The link is in the address bar.", kind: :warning)
+  }
+}
