@@ -30,6 +30,15 @@
 body { background: var(--paper); color: var(--ink) }
 h1, h2, h3 { font-family: var(--font-heading) }
 
+/* A card in the column beside the kitchen. */
+.note { display: grid; gap: 0.5rem; padding: 0.8rem 1rem; border-radius: 0.8rem; background: var(--panel); box-shadow: 0 0.1rem 0.4rem #0002; font-size: 0.9rem; line-height: 1.4 }
+.note h2 { margin: 0; font-size: 1rem }
+.note p { margin: 0 }
+
+/* A diagram, with its words beside it if they fit. */
+.scratch { display: flex; flex-wrap: wrap; justify-content: center; align-items: center; gap: 0.4rem 0.8rem }
+.scratch p { flex: 1 1 8rem }
+
 @media (prefers-reduced-motion: reduce) {
   *, ::before, ::after { animation: none !important; transition: none !important }
 }

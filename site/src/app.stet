@@ -3,9 +3,11 @@ import site
 import widgets/toasts
 import widgets/tooltips
 import ./keyboard
+import ./session
 import ./views/pad
 import ./views/picker
 import ./views/play
+import ./views/scratch
 
 const config = site.Config { base: "./" }
 
@@ -18,7 +20,11 @@ view Page() {
     </header>
     <main>
       <div class="kitchen"><play.Grids/><pad.Pad/></div>
-      <aside><picker.Shifts/></aside>
+      <aside>
+        <picker.Shifts/>
+        <scratch.Rewinding board={session.game.board}/>
+        <scratch.Replaying board={session.game.board}/>
+      </aside>
     </main>
     <toasts.ToastList/>
     <tooltips.Tooltips/>

@@ -1,5 +1,6 @@
 // What the page calls things.
 import ./rules/board { Cell, Grid }
+import ./rules/sketch { Piece }
 
 // A slot has the same letter in the rack and in the log.
 pub fn letter(index: Int) -> Text { "{Char(u8(65 + index))}" }
@@ -17,3 +18,11 @@ pub fn number_name(grid: Grid, number: Int) -> Text {
 }
 
 pub fn capitalized(text: Str) -> Text { text[..1].upper_ascii() + text[1..] }
+
+// A pan is known by its size, or else by the letter of the slot in which it ends the shift.
+pub fn piece_name(piece: Piece) -> Text {
+  match piece {
+    :sized(size) => "{size}"
+    :unknown(index) => letter(index)
+  }
+}

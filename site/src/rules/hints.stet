@@ -3,7 +3,8 @@
 import ./board { Board, Cell, Grid, Guess }
 import ./pairs
 import ./replay
-import ./rewind { Route, Turn }
+import ./rewind { Turn }
+import ./shelves { Route }
 import ./survey { Survey }
 
 // How hard the engine may think. `trials` is how many wrong guesses one step may have to rule out.

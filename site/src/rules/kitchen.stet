@@ -1,6 +1,6 @@
 // The kitchen partway through a shift: what has been washed, where it stands, and when each slot
 // first filled. This is the Robinson–Schensted correspondence, one pan at a time.
-import ./shelves { Shelves, copies, is_increasing, length, put_away }
+import ./shelves { Route, Shelves, copies, is_increasing, length, put_away }
 
 pub type Kitchen {
   pub readonly order: List<Int> = [],
@@ -28,8 +28,8 @@ pub fn Kitchen.new() -> Kitchen {
   Kitchen {}
 }
 
-// Washes one more pan, and returns its route, as `put_away` does.
-pub fn Kitchen.wash(edit self, pan: Int) -> List<Int> {
+// Washes one more pan, and returns its route.
+pub fn Kitchen.wash(edit self, pan: Int) -> Route {
   require not @order.has(pan)
   claim @order == old @order + [pan]
 

@@ -2,7 +2,7 @@
 // happens with the board.
 import ./board { Board, Cell }
 import ./kitchen { Kitchen }
-import ./shelves { Slot }
+import ./shelves
 
 // A number that the replay has put in a cell by the end of `minute`.
 pub data Finding { cell: Cell, number: Int, minute: Int }
@@ -29,8 +29,7 @@ pub fn run(board: Board) -> Replay {
     minute = index + 1
 
     // allow(slow-guard): An order has a dozen pans at most.
-    route = kitchen.wash(pan)
-    slot = Slot { shelf: route.size - 1, place: route[route.size - 1] }
+    slot = shelves.end_of(kitchen.wash(pan))
     filled = board.slots.find(slot) else return Replay { ..replay, clash: :overflows(minute) }
     replay.add(board, Finding { cell: Cell { grid: :log, index: filled }, number: minute, minute })
     if replay.clash is not none { return replay }

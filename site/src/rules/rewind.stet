@@ -3,11 +3,8 @@
 // A pan's size may not be known yet, so here each pan is named by the index of the rack slot in
 // which it ends the shift.
 import ./board { Cell }
-import ./shelves { Shelves }
+import ./shelves { Route, Shelves }
 import ./survey { Survey, comes_before }
-
-// The place that a minute changed on each shelf, from the top down.
-pub type Route = List<Int>
 
 pub type Outcome =
   // The log doesn't say which slot filled in this minute.

@@ -7,6 +7,12 @@ pub type Shelves = List<List<Int>>
 // Both numbers count from 0, starting at the top left.
 pub data Slot { shelf: Int, place: Int }
 
+// The place that a minute changed on each shelf, from the top down.
+pub type Route = List<Int>
+
+// The slot that a route newly fills.
+pub fn end_of(route: [Int]) -> Slot { Slot { shelf: route.size - 1, place: route[route.size - 1] } }
+
 // Whether the numbers increase along every shelf and down every column, with no gap above any.
 pub spec fn is_increasing(shelves: [List<Int>]) -> Bool {
   (every row in shelves { row.size > 0 and rises(row) })
@@ -58,9 +64,8 @@ spec fn fits_below(rack: [List<Int>], shelf: Int, place: Int, pan: Int) -> Bool 
     and if place < length(rack, shelf + 1) { pan < rack[shelf + 1][place] }
 }
 
-// Puts a clean pan away, and returns its route: the place that changed on each shelf, from the top
-// down. The last of those is the slot that's newly filled.
-pub fn put_away(edit rack: Shelves, pan: Int) -> List<Int> {
+// Puts a clean pan away, and returns its route.
+pub fn put_away(edit rack: Shelves, pan: Int) -> Route {
   proved require is_increasing(rack) and copies(rack, pan) == 0
   proved require every size: Int { copies(rack, size) <= 1 }
 

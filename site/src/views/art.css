@@ -20,3 +20,6 @@
 .dial { stroke-width: 2; opacity: 0.4 }
 .sweep { stroke-width: 6; stroke-linecap: round }
 .timer .number { fill: currentColor; stroke: none }
+
+.unknown path { fill: var(--panel); stroke: var(--faint-ink); stroke-width: 3; stroke-dasharray: 7 6 }
+.unknown .number { fill: var(--faint-ink) }

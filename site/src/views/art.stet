@@ -35,6 +35,14 @@ fn outline(half: F64, top: F64) -> Text {
   "M{-half} {top} V-10 q0 10 10 10 H{half - 10.0} q10 0 10 -10 V{top}z"
 }
 
+// The ghost of a pan whose size isn't known yet.
+pub view UnknownPan(name: Str) {
+  <g class="unknown">
+    <path d={outline(29.0, -50.0)}/>
+    <text class="number" y="-24" font-size="30">{name}</text>
+  </g>
+}
+
 // A kitchen timer in chalk, which is wound further for a later minute.
 pub view Timer(minute: Int, minutes: Int) {
   live sweep = 34.0 * tau * F64(minute) / F64(minutes)
