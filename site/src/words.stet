@@ -1,5 +1,5 @@
 // What the page calls things.
-import ./rules/board { Cell, Grid }
+import ./rules/board { Cell, Grid, Guess }
 import ./rules/sketch { Piece }
 
 // A slot has the same letter in the rack and in the log.
@@ -15,6 +15,21 @@ pub fn cell_name(cell: Cell) -> Text {
 
 pub fn number_name(grid: Grid, number: Int) -> Text {
   if grid == :log { "minute {number}" } else { "pan {number}" }
+}
+
+// What it would mean for a guess to be true.
+pub fn statement(guess: Guess) -> Text {
+  match guess.cell.grid {
+    :rack => "pan {guess.number} ends up in slot {letter(guess.cell.index)}"
+    :log => "minute {guess.number} filled slot {letter(guess.cell.index)}"
+    :order => "minute {guess.cell.index + 1} washed pan {guess.number}"
+  }
+}
+
+// Lists alternatives, as in "2, 3 or 5".
+pub fn either(choices: [Text]) -> Text {
+  last = choices.size - 1
+  if last == 0 { choices[0] } else { "{choices[..last].join(", ")} or {choices[last]}" }
 }
 
 pub fn capitalized(text: Str) -> Text { text[..1].upper_ascii() + text[1..] }

@@ -60,7 +60,7 @@ test "following the hints mends any mess, and solves the puzzle" {
     while game.hint() is some(hint) {
       match hint {
         :mistake(wrong) => game.erase(wrong.cell)
-        :step(step) => game.enter(Guess { cell: step.cell, number: step.number })
+        :step(step) => game.enter(step.guess())
       }
     }
 

@@ -30,6 +30,8 @@ pub type Reason =
 
 pub data Step { cell: Cell, number: Int, reason: Reason }
 
+pub fn Step.guess(self) -> Guess { Guess { cell: @cell, number: @number } }
+
 pub fn Step.trials(self) -> List<Trial> {
   if @reason is :only_answer(_, trials) { trials } else { [] }
 }

@@ -1,0 +1,70 @@
+import ./rules/board { Cell }
+import ./rules/helpers { masked }
+import ./rules/hints { Skill }
+import ./rules/pairs { Pair }
+import ./rules/puzzle { Level }
+
+const order = [4, 2, 7, 3, 6, 1, 5]
+const patient = Skill { trials: 1, knows_pairs: false }
+
+fn said(rack: Str, log: Str, washed: Str) -> List<Text> {
+  shown = masked(order, rack, log, washed)
+  step = hints.next_step(shown, patient) else panic("the engine is stuck")
+  of_step(shown, step).map(it => Text("{it.lead} {it.text}".trim())) + [conclusion(step)]
+}
+
+test "a rewind names each bump, from the bottom up" {
+  expect said("13. 2. ..", "135 24 67", "......5") == [
+    "Minute 7 filled slot G. A pan is bumped by the largest smaller pan on the shelf above, and only one chain fits: pan G by pan E, and pan E by pan C. That makes pan C the one that was washed. The order says that it was pan 5.",
+    "So pan 5 ends up in slot C.",
+  ]
+}
+
+test "a replay names the pans that it uses" {
+  expect said("1.. .. ..", "1.. .. ..", "42.....") == [
+    "The order starts 4, 2. Put those pans away in turn, and the rack looks like this.",
+    "So minute 2 filled slot D.",
+  ]
+}
+
+test "a trial lists the possibilities, and rules out the wrong one" {
+  expect said("135 26 47", "1.5 .. .7", ".....15") == [
+    "Log slot E can only be 4 or 6.",
+    "Suppose minute 6 filled slot E. Then undoing minute 6 lifts out pan 6. But that can’t be pan 1, which the order has for that minute.",
+    "So minute 4 filled slot E.",
+  ]
+}
+
+test "a replay's clash sets what happens against what's written" {
+  rising = masked(order, "... .. ..", "... 2. ..", "4......")
+    .with_entry(Cell { grid: :order, index: 1 }, 6)
+  clash = replay.run(rising).clash else panic("no clash")
+  expect of_replay(rising, clash)
+    == "Then a replay shows that minute 2 filled slot B, which can’t be if minute 2 filled slot D."
+}
+
+test "a breach says which way its pair has to go" {
+  expect of_breach(Breach { pair: Pair { kind: :minutes, first: 3 }, must_be_lower: true })
+    == "Minute 4 washes a smaller pan than minute 3, so it must fill a lower shelf. The log doesn’t allow that."
+  expect of_breach(Breach { pair: Pair { kind: :sizes, first: 3 }, must_be_lower: false })
+    == "Pan 4 is washed after pan 3, so it can’t end on a lower shelf. The rack doesn’t allow that."
+}
+
+test "every step of many puzzles can be explained, with a pan at each point of its arrows" {
+  set_time_limit(120s)
+  for level in Level.all {
+    for number in 1..=12 {
+      var shown = copy puzzle.generate(level, number).clues
+      for step in hints.steps(shown, level.skill) {
+        for drawing in of_step(shown, step).filter_map(paragraph => paragraph.sketch) {
+          for route in drawing.routes {
+            expect shelves.end_of(route) == drawing.ringed
+            for shelf, place in route { expect place < drawing.shelves[shelf].size }
+          }
+        }
+
+        shown.write(step.cell, step.number)
+      }
+    }
+  }
+}
