@@ -4,6 +4,7 @@ import widgets/toasts
 import widgets/tooltips
 import ./keyboard
 import ./session
+import ./views/coach
 import ./views/pad
 import ./views/picker
 import ./views/play
@@ -22,8 +23,13 @@ view Page() {
       <div class="kitchen"><play.Grids/><pad.Pad/></div>
       <aside>
         <picker.Shifts/>
-        <scratch.Rewinding board={session.game.board}/>
-        <scratch.Replaying board={session.game.board}/>
+        if session.hint is some(hint) {
+          <coach.HintCard hint={hint}/>
+        } else {
+          <coach.Status/>
+          <scratch.Rewinding board={session.game.board}/>
+          <scratch.Replaying board={session.game.board}/>
+        }
       </aside>
     </main>
     <toasts.ToastList/>

@@ -5,7 +5,7 @@ import ./rules/cursor { Direction }
 import ./session
 import ./views/play
 
-pub type Action = move(Direction) | erase | notes | undo | redo
+pub type Action = move(Direction) | erase | notes | hint | undo | redo
 
 pub const commands: List<Command<Action>> = [
   Command { id: :move(:left), label: "Move left", keys: "left" },
@@ -14,6 +14,7 @@ pub const commands: List<Command<Action>> = [
   Command { id: :move(:down), label: "Move down", keys: "down" },
   Command { id: :erase, label: "Erase", keys: "backspace" },
   Command { id: :notes, label: "Switch between notes and ink", keys: "n" },
+  Command { id: :hint, label: "Hint, and again for more", keys: "h" },
   Command { id: :undo, label: "Undo", keys: "mod+z" },
   Command { id: :redo, label: "Redo", keys: "mod+shift+z" },
 ]
@@ -36,6 +37,7 @@ fn run(action: Action) {
     }
     :erase => session.erase()
     :notes => session.toggle_noting()
+    :hint => session.take_hint()
     :undo => session.undo()
     :redo => session.redo()
   }

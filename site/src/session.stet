@@ -3,7 +3,7 @@ import router
 import storage
 import extra/undo { History }
 import ./rules/board { Cell, Guess }
-import ./rules/game { Game }
+import ./rules/game { Game, Hint }
 import ./rules/progress { Progress, Shift, sheet_of }
 import ./rules/puzzle
 import ./rules/survey
@@ -15,6 +15,8 @@ pub var shift = first_shift()
 pub var game = saved_game(@shift)
 pub var selected = first_blank(@game)
 pub var is_noting = false
+pub var hint: Hint? = none
+pub var is_hint_explained = false
 
 // This goes up with every change to the game, so that others can tell whether there has been one.
 pub var moves = 0
@@ -66,6 +68,7 @@ fn catch_up() {
 fn adopt(take other: Game) {
   @game = other
   @history.clear()
+  close_hint()
   @moves += 1
 }
 
@@ -100,6 +103,29 @@ pub fn erase() {
   move_to(next)
 }
 
+// A hint comes in stages: where to look, then why, and at last the move itself.
+pub fn take_hint() {
+  if @hint is none { @hint = @game.hint() } else { follow_hint() }
+  if @hint is some(hint) { @selected = hint.cell() }
+}
+
+fn follow_hint() {
+  shown = @hint else return
+  var next = copy @game
+  match shown {
+    :mistake(guess) => next.erase(guess.cell)
+    :step(step) if @is_hint_explained => next.enter(step.guess())
+    :step(_) => @is_hint_explained = true
+  }
+
+  move_to(next)
+}
+
+pub fn close_hint() {
+  @hint = none
+  @is_hint_explained = false
+}
+
 // Makes a move, as one step for Undo. A solved game takes no more moves.
 fn move_to(take next: Game) {
   if @is_solved or next == @game { return }
@@ -116,6 +142,7 @@ pub fn redo() {
 }
 
 fn changed() {
+  close_hint()
   @moves += 1
   (name, sheet) = (@shift.name(), sheet_of(@game))
   @saved.change(it => it.sheets[name] = copy sheet)

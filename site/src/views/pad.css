@@ -24,6 +24,7 @@
 .tools button { border-color: #ffffff40; background: none; color: inherit; box-shadow: none }
 .tools button:hover:enabled { background: #ffffff26 }
 .tools button[aria-pressed="true"]:enabled { background: var(--cream); color: #2c2a26 }
+.tools .hint { border-color: var(--yellow-chalk); color: var(--yellow-chalk) }
 
 @container (width < 36rem) {
   .pad { padding-inline: 0.4rem }

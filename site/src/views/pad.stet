@@ -35,6 +35,9 @@ pub view Pad() {
       <button disabled={not session.can_redo} on.click={session.redo()}>
         <Icon name={icons.redo_2}/>"Redo"
       </button>
+      <button class="hint" disabled={session.hint is not none} on.click={session.take_hint()}>
+        <Icon name={icons.lightbulb}/>"Hint"
+      </button>
     </div>
   </div>
 }

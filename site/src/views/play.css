@@ -41,6 +41,7 @@
 .cell.selected::before { border: 3px solid var(--chosen); background: color-mix(in srgb, var(--chosen) 28%, transparent) }
 .cell.misplaced::before { background: repeating-linear-gradient(135deg, color-mix(in srgb, var(--wrong) 45%, transparent) 0 4px, transparent 0 9px) }
 .cell.misplaced:not(.selected)::before { border: 2px solid var(--wrong) }
+.cell.hinted::before { outline: 3px solid var(--hinted); outline-offset: 1px }
 .cell:focus-visible { outline: 2px solid currentColor; outline-offset: -1px }
 .cell:not(.clue) > :global(svg) { animation: set-down 0.22s ease-out }
 

@@ -31,6 +31,7 @@ view CellButton(cell: Cell) {
     class.clue={session.game.is_clue(cell)}
     class.selected={cell == session.selected}
     class.linked={@board.are_linked(cell, session.selected)}
+    class.hinted={session.hint?.cell() == cell}
     class.misplaced={session.misplaced.has(cell)}
     aria-label={describe(cell)}
     tabindex={if cell == session.selected { 0 } else { -1 }}

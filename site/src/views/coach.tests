@@ -1,0 +1,67 @@
+import test_tabs { css, open_tab }
+import ../helpers { cell, drawn, fill, marked }
+
+with test_tabs
+
+test "a hint says where to look, then why, and only then fills the cell" {
+  tab = open_tab("/")
+  tab.click(cell("order", 0))
+  tab.click("Hint")
+  expect tab.texts(css("#hint p")) == ["Only one number fits in rack slot A."]
+  expect marked(tab, "hinted") == ["Rack slot A: blank"]
+  tab.click("Show me why")
+  expect tab.is_visible("So pan 1 ends up in slot A.") and drawn(tab, "rack") == ". . . 4 ."
+  tab.click("Fill it in")
+  expect drawn(tab, "rack") == "1 . . 4 ." and tab.count(css("#hint")) == 0
+}
+
+test "a hint is filled in with ink, even while taking notes with another cell selected" {
+  tab = open_tab("/")
+  for key in ["n", "h", "h", "right", "h"] { tab.press(key) }
+  expect drawn(tab, "rack") == "1 . . 4 ."
+}
+
+test "a move or another shift takes a stale hint away, and the next starts from its nudge" {
+  tab = open_tab("/")
+  for key in ["h", "h", "1"] { tab.press(key) }
+  expect tab.count(css("#hint")) == 0
+  tab.click("Hint")
+  expect tab.is_visible("Show me why")
+  tab.click("Next shift")
+  expect tab.count(css("#hint")) == 0
+}
+
+test "a hint points out a mistake, and erases it" {
+  tab = open_tab("/")
+  fill(tab, "order", 1, 1)
+  tab.click("Hint")
+  expect tab.is_visible("You’ve written that minute 2 washed pan 1, and that isn’t so.")
+  tab.click("Erase it")
+  expect drawn(tab, "order") == ". . . . 3"
+}
+
+test "a rewinding hint draws the route from the bottom shelf up" {
+  tab = open_tab("/")
+  for (index, minute) in [(0, 1), (1, 2), (4, 5)] { fill(tab, "log", index, minute) }
+  for (index, pan) in [(0, 1), (4, 5)] { fill(tab, "rack", index, pan) }
+  for key in ["h", "h"] { tab.press(key) }
+  expect tab.name_of(css("#hint .diagram")) == "After minute 5: 1 B / C 4 / 5"
+  expect tab.count(css(".arrow")) == 3
+
+  // The last arrow leads from the first place of the bottom shelf to the second of the one above.
+  line = css(".arrow:last-child line")
+  expect (tab.attribute(line, "x1"), tab.attribute(line, "x2")) == (some("56"), some("152"))
+}
+
+test "the status counts the blanks, and says when a full board is wrong" {
+  tab = open_tab("/")
+  expect tab.texts(css("#status h2")) == ["Work out the shift: 11 blanks left"]
+  fill(tab, "log", 0, 5)
+  expect tab.has_text(css("#status"), "The log has to grow")
+  for (index, minute) in [(0, 1), (1, 2), (4, 5)] { fill(tab, "log", index, minute) }
+  for (index, pan) in [(0, 1), (1, 3), (2, 2), (4, 5)] { fill(tab, "rack", index, pan) }
+  for index, pan in [5, 2, 1] { fill(tab, "order", index, pan) }
+  expect tab.texts(css("#status h2")) == ["Work out the shift: 1 blank left"]
+  fill(tab, "order", 3, 4)
+  expect tab.texts(css("#status h2")) == ["Not quite"]
+}
