@@ -17,7 +17,7 @@ pub fn nudge(step: Step) -> Text {
     :only_answer(:which_number, []) => "Only one number fits in {place}."
     :only_answer(:which_cell, []) => "One of the missing numbers fits nowhere but in {place}."
     :only_answer(_, _) => "Think about {place}. Try each possibility, and see what goes wrong."
-    :rewound(turn, _) => "Undo minute {turn.minute}, and you’ll know {place}."
+    :rewound(turn, _) => "Rewind minute {turn.minute}, and you’ll know {place}."
     :replayed(_) => "Replay the order from the start, and you’ll know {place}."
   }
 }
@@ -152,11 +152,13 @@ fn of_rewind(board: Board, turn: Turn, routes: [Route]) -> Text {
   }
 
   trouble = match board.at(turn.washed()) {
-    some(pan) => "that can’t be pan {pan}, which the order has for that minute"
     none => "the order has that at another minute"
+    some(pan) if routes.all(route => board.at(turn.lifted(route)) is not none) =>
+      "the order says pan {pan}"
+    some(pan) => "the order says pan {pan}, which can’t be the same one"
   }
 
-  "Then undoing minute {turn.minute} lifts out {words.either(lifted)}. But {trouble}."
+  "Then rewinding shows that minute {turn.minute} washed {words.either(lifted)}. But {trouble}."
 }
 
 fn pan_name(board: Board, index: Int) -> Text {

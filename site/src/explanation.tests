@@ -30,7 +30,7 @@ test "a replay names the pans that it uses" {
 test "a trial lists the possibilities, and rules out the wrong one" {
   expect said("135 26 47", "1.5 .. .7", ".....15") == [
     "Log slot E can only be 4 or 6.",
-    "Suppose minute 6 filled slot E. Then undoing minute 6 lifts out pan 6. But that can’t be pan 1, which the order has for that minute.",
+    "Suppose minute 6 filled slot E. Then rewinding shows that minute 6 washed pan 6. But the order says pan 1.",
     "So minute 4 filled slot E.",
   ]
 }

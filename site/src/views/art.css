@@ -13,13 +13,15 @@
 .knob { fill: light-dark(#40372f, #b9b0a4) }
 .rim { stroke: var(--edge); stroke-width: 5 }
 .shine { stroke: #fff; stroke-width: 2.5; opacity: 0.4 }
-.badge-disc { fill: var(--cream) }
+
+/* Whoever draws a pan very small sets --badge, to keep its number readable. */
+.label { fill: var(--cream); scale: var(--badge, 1) }
 .pan .number { fill: #2c2a26; letter-spacing: -0.05em }
 
 .timer { fill: none; stroke: currentColor }
 .dial { stroke-width: 2; opacity: 0.4 }
 .sweep { stroke-width: 6; stroke-linecap: round }
-.timer .number { fill: currentColor; stroke: none }
+.timer .number { fill: currentColor; stroke: none; scale: min(var(--badge, 1), 1.25) }
 
 .unknown path { fill: var(--panel); stroke: var(--faint-ink); stroke-width: 3; stroke-dasharray: 7 6 }
 .unknown .number { fill: var(--faint-ink) }

@@ -23,8 +23,10 @@ pub view Pan(size: Int, pans: Int) {
     <path class="enamel" d={outline(@half, @top)}/>
     <path class="shine" d="M{5.5 - @half} {@top + 9.0} V-12"/>
     <path class="rim" d="M{-@half - 1.0} {@top} H{@half + 1.0}"/>
-    <circle class="badge-disc" cy={@top / 2.0 + 1.0} r={14.0 + 4.0 * @bulk}/>
-    <text class="number" y={@top / 2.0 + 1.0} font-size={21.0 + 3.0 * @bulk}>"{size}"</text>
+    <g class="label" style.translate="0 {@top / 2.0 + 1.0}px">
+      <circle r={14.0 + 4.0 * @bulk}/>
+      <text class="number" font-size={22.0 + 3.0 * @bulk}>"{size}"</text>
+    </g>
   </g>
 }
 

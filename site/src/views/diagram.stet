@@ -5,8 +5,8 @@ import ../words
 import ./art
 
 const slot_width = 96.0
-const shelf_height = 104.0
-const headroom = 26.0
+const shelf_height = 112.0
+const headroom = 4.0
 
 pub view Diagram(sketch: Sketch, pans: Int) {
   live width = slot_width * F64(max(sketch.shelves[0].size, 2)) + 16.0
@@ -47,8 +47,8 @@ fn y_of(shelf: Int) -> F64 { headroom + shelf_height * F64(shelf + 1) }
 
 // The part of a route between a shelf and the one above it, or the sink if it's the top shelf.
 view Arrow(route: Route, shelf: Int, heading: Heading) {
-  live lower = (x_of(route[shelf]), y_of(shelf) - 62.0)
-  live upper = (x_of(route[max(shelf - 1, 0)]), y_of(shelf) - 112.0)
+  live lower = (x_of(route[shelf]), y_of(shelf) - 70.0)
+  live upper = (x_of(route[max(shelf - 1, 0)]), y_of(shelf) - shelf_height + 6.0)
   live from = if heading == :up { @lower } else { @upper }
   live to = if heading == :up { @upper } else { @lower }
   live degrees = (@to.1 - @from.1).atan2(@to.0 - @from.0).to_degrees()

@@ -2,7 +2,8 @@
 .keys { display: flex; flex-wrap: wrap; justify-content: center; gap: 0.3rem }
 
 .key {
-  width: min(4rem, 100% / var(--pans) - 0.3rem);
+  --badge: 1.15;
+  width: min(clamp(2.75rem, 7.5dvh, 4.25rem), 100% / var(--pans) - 0.3rem);
   aspect-ratio: 1;
   min-height: 0;
   padding: 0.2rem;
@@ -21,10 +22,10 @@
 .key:disabled { opacity: 0.2; filter: grayscale(0.8) }
 
 .tools { display: flex; justify-content: center; gap: 0.4rem }
-.tools button { border-color: #ffffff40; background: none; color: inherit; box-shadow: none }
+.tools button { background: none; color: inherit; box-shadow: inset 0 0 0 1px #ffffff38 }
 .tools button:hover:enabled { background: #ffffff26 }
 .tools button[aria-pressed="true"]:enabled { background: var(--cream); color: #2c2a26 }
-.tools .hint { border-color: var(--yellow-chalk); color: var(--yellow-chalk) }
+.tools .hint { color: var(--yellow-chalk) }
 
 @container (width < 36rem) {
   .pad { padding-inline: 0.4rem }

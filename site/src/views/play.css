@@ -22,15 +22,15 @@
 }
 
 .clue::before { border-color: transparent; background: color-mix(in srgb, currentColor 13%, transparent) }
-.cell > :global(svg) { position: absolute; inset: 0; scale: 0.94; transform-origin: bottom }
+.cell > :global(svg) { position: absolute; inset: auto 0 0; height: 100cqw; scale: 0.94; transform-origin: bottom }
 .in-log:not(.clue) > :global(svg) { color: var(--yellow-chalk) }
-.in-log > :global(svg) { scale: 0.86; transform-origin: center }
+.in-log > :global(svg) { scale: 0.88; transform-origin: center }
 
 .letter {
   position: absolute;
   top: 7%;
   left: 9%;
-  font-size: max(0.55rem, 13cqw);
+  font-size: clamp(0.55rem, 17cqw, 0.85rem);
   font-weight: 700;
   line-height: 1;
   color: var(--faint-ink);

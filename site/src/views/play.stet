@@ -6,17 +6,17 @@ import ./art
 import ./grids
 
 pub view Grids() {
-  live board = session.game.board
+  live shape = session.game.board.shelves()
 
-  <grids.Wall board={@board}>
-    <grids.Rack board={@board}>
+  <grids.Wall shape={@shape} mood={:waiting}>
+    <grids.Rack shape={@shape}>
       view cell(cell) { <CellButton cell={cell}/> }
     </grids.Rack>
-    <grids.Log board={@board}>
+    <grids.Log shape={@shape}>
       view cell(cell) { <CellButton cell={cell}/> }
     </grids.Log>
   </grids.Wall>
-  <grids.Order board={@board}>
+  <grids.Order pans={session.game.board.pans()}>
     view cell(cell) { <CellButton cell={cell}/> }
   </grids.Order>
 }

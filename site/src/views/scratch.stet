@@ -32,8 +32,8 @@ pub view Rewinding(board: Board) {
 
 fn prompt(turn: Turn) -> Text {
   match turn.outcome {
-    :unlogged => "Which slot did it fill? Write {turn.minute} in the log to undo it."
-    :clashes(_) => "Undoing it doesn’t agree with the order, so one of your entries is wrong."
+    :unlogged => "Which slot did it fill? Write {turn.minute} in the log to rewind it."
+    :clashes(_) => "Rewinding it doesn’t agree with the order, so one of your entries is wrong."
     else => "It filled the ringed slot. Trace the bumps back up to find the pan that it washed."
   }
 }

@@ -18,10 +18,10 @@ test "the rewinding rack goes back a minute when the player has explained it" {
   expect tab.has_text(css("#rewinding"), "Write 5 in the log") and tab.count(css(".ring")) == 0
   fill(tab, "log", 4, 5)
   fill(tab, "rack", 4, 5)
-  expect ring(tab, "rewinding") == (some("56"), some("302"))
+  expect ring(tab, "rewinding") == (some("56"), some("304"))
   fill(tab, "rack", 1, 3)
   expect sketched(tab, "rewinding") == "After minute 4: A 4 / C 5"
-  expect ring(tab, "rewinding") == (some("152"), some("198"))
+  expect ring(tab, "rewinding") == (some("152"), some("192"))
   expect tab.count(css(".arrow")) == 0
 }
 
