@@ -30,6 +30,22 @@
 body { background: var(--paper); color: var(--ink) }
 h1, h2, h3 { font-family: var(--font-heading) }
 
+/* The controls under the counter. */
+.cabinet { display: grid; gap: 0.5rem; padding: 0.6rem 0.75rem 0.7rem; background: var(--cabinet); color: var(--chalk) }
+.cabinet button:focus-visible { outline: 2px solid var(--yellow-chalk) }
+.caption { display: grid; place-items: center; min-height: 3em; margin: 0; font: 1.1rem/1.3 var(--font-heading); text-align: center }
+.tools { display: flex; justify-content: center; gap: 0.4rem }
+.tools button { background: none; color: inherit; box-shadow: inset 0 0 0 1px #ffffff38 }
+.tools button:hover:enabled { background: #ffffff26 }
+.tools button[aria-pressed="true"]:enabled { background: var(--cream); color: #2c2a26 }
+.tools .bright { color: var(--yellow-chalk) }
+
+@container (width < 36rem) {
+  .cabinet { padding-inline: 0.4rem }
+  .caption { min-height: 4em; font-size: 0.95rem }
+  .tools button { flex: 1; flex-direction: column; gap: 0.1rem; height: auto; padding: 0.35rem 0; font-size: 0.75rem }
+}
+
 /* A card in the column beside the kitchen. */
 .note { display: grid; gap: 0.5rem; padding: 0.8rem 1rem; border-radius: 0.8rem; background: var(--panel); box-shadow: 0 0.1rem 0.4rem #0002; font-size: 0.9rem; line-height: 1.4 }
 .note h2 { margin: 0; font-size: 1rem }

@@ -9,6 +9,7 @@ import ./views/pad
 import ./views/picker
 import ./views/play
 import ./views/scratch
+import ./views/show
 
 const config = site.Config { base: "./" }
 
@@ -20,10 +21,23 @@ view Page() {
       <picker.Levels/>
     </header>
     <main>
-      <div class="kitchen"><play.Grids/><pad.Pad/></div>
+      <div class="kitchen">
+        if session.is_solved {
+          <show.Show
+            key={session.shift.name()}
+            board={session.game.board}
+            starts_itself={session.has_just_won}
+          />
+        } else {
+          <play.Grids/>
+          <pad.Pad/>
+        }
+      </div>
       <aside>
         <picker.Shifts/>
-        if session.hint is some(hint) {
+        if session.is_solved {
+          <coach.Congratulations/>
+        } else if session.hint is some(hint) {
           <coach.HintCard hint={hint}/>
         } else {
           <coach.Status/>

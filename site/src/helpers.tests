@@ -29,3 +29,19 @@ pub fn marked(tab: BrowserTab, class: Str) -> List<Text> {
 
   labels
 }
+
+// Solves the first breakfast, whose answer was worked out by hand.
+pub fn solve_breakfast(tab: BrowserTab) {
+  for (index, pan) in [(0, 1), (1, 3), (2, 2), (4, 5)] { fill(tab, "rack", index, pan) }
+  for (index, minute) in [(0, 1), (1, 2), (4, 5)] { fill(tab, "log", index, minute) }
+  for index, pan in [2, 5, 1, 4] { fill(tab, "order", index, pan) }
+}
+
+// Where a show draws each of five pans, as slots across and down, or "-" for one that's hidden.
+pub fn spots(tab: BrowserTab) -> List<Text> {
+  List.filled_by(5, index => {
+    if tab.count(css("#pan-{index + 1}.dirty")) > 0 { return "-" }
+    style = tab.attribute(css("#pan-{index + 1}"), "style") else ""
+    style.replace(" ", "").replace("--x:", "").replace(";--y:", ",").replace(";", "")
+  })
+}

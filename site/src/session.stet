@@ -4,7 +4,7 @@ import storage
 import extra/undo { History }
 import ./rules/board { Cell, Guess }
 import ./rules/game { Game, Hint }
-import ./rules/progress { Progress, Shift, sheet_of }
+import ./rules/progress { Progress, Shift, ShiftNumber, sheet_of }
 import ./rules/puzzle
 import ./rules/survey
 
@@ -15,6 +15,9 @@ pub var shift = first_shift()
 pub var game = saved_game(@shift)
 pub var selected = first_blank(@game)
 pub var is_noting = false
+
+// Whether the last move solved the puzzle, as opposed to its being found solved.
+pub var has_just_won = false
 pub var hint: Hint? = none
 pub var is_hint_explained = false
 
@@ -58,6 +61,11 @@ pub fn open(take wanted: Shift) {
   @is_noting = false
 }
 
+pub fn go_to_number(wanted: Int) {
+  number = ShiftNumber.of(wanted) else return
+  open(Shift { ..@shift, number })
+}
+
 // Another tab may have played this same shift.
 fn catch_up() {
   sheet = @progress.sheet(@shift)
@@ -68,6 +76,7 @@ fn catch_up() {
 fn adopt(take other: Game) {
   @game = other
   @history.clear()
+  @has_just_won = false
   close_hint()
   @moves += 1
 }
@@ -142,6 +151,7 @@ pub fn redo() {
 }
 
 fn changed() {
+  @has_just_won = @is_solved
   close_hint()
   @moves += 1
   (name, sheet) = (@shift.name(), sheet_of(@game))

@@ -1,5 +1,6 @@
 // What the page calls things.
 import ./rules/board { Cell, Grid, Guess }
+import ./rules/film { Event }
 import ./rules/sketch { Piece }
 
 // A slot has the same letter in the rack and in the log.
@@ -39,5 +40,26 @@ pub fn piece_name(piece: Piece) -> Text {
   match piece {
     :sized(size) => "{size}"
     :unknown(index) => letter(index)
+  }
+}
+
+// The caption for an event as it happens.
+pub fn forward(event: Event, minute: Int) -> Text {
+  match event {
+    :opening => "The rack is empty, and the sink is full."
+    :washing(pan) => "Minute {minute}: pan {pan} is washed."
+    :bumps(pan, bumped, slot) =>
+      "Pan {pan} bumps pan {bumped}, the first larger one on shelf {slot.shelf + 1}."
+    :settles(pan, slot) => "Pan {pan} finds nothing larger on shelf {slot.shelf + 1}, and fills a new slot at minute {minute}."
+  }
+}
+
+// The caption for an event as it's taken back.
+pub fn backward(event: Event, minute: Int) -> Text {
+  match event {
+    :opening => forward(event, minute)
+    :washing(pan) => "So minute {minute} washed pan {pan}, and back in the sink it goes."
+    :bumps(pan, bumped, slot) => "Pan {bumped} climbs to shelf {slot.shelf + 1}, and frees pan {pan}, the largest smaller one there."
+    :settles(pan, _) => "The log shows which slot minute {minute} filled. Lift pan {pan} out of it."
   }
 }

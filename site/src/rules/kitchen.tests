@@ -30,3 +30,22 @@ test "swapping sizes with minutes swaps the rack with the log" {
     expect after(inverse).rack == after(order).log
   }
 }
+
+fn longest_growing_run(order: [Int]) -> Int {
+  var ending_at = List<Int>()
+  for index, pan in order {
+    lengths = List.filled_by(index, at => if order[at] < pan { ending_at[at] } else { 0 })
+    ending_at.push(1 + (lengths.max() else 0))
+  }
+
+  ending_at.max() else 0
+}
+
+// The page tells this to whoever solves a puzzle.
+test "the rack is as wide as the longest growing run, and as tall as the longest shrinking one" {
+  for order in all_orders(6) {
+    rack = after(order).rack
+    expect rack[0].size == longest_growing_run(order)
+    expect rack.size == longest_growing_run(order.reversed())
+  }
+}

@@ -4,3 +4,4 @@
 .hint h2 { display: flex; align-items: center; gap: 0.35rem; color: var(--hinted) }
 .hint .scratch p { flex-basis: 10rem }
 .conclusion { font-weight: 700 }
+.note .triumph { font-size: 1.8rem; color: var(--primary-text) }

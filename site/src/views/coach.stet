@@ -5,6 +5,8 @@ import ../explanation
 import ../rules/board { Guess }
 import ../rules/game { Hint }
 import ../rules/hints { Step }
+import ../rules/progress { ShiftNumber }
+import ../rules/puzzle { Level }
 import ../session
 import ../words
 import ./diagram { Diagram }
@@ -29,6 +31,41 @@ pub view Status() {
       </p>
       <p>"Pick a blank, then a number. Both grids grow to the right and downward."</p>
     }
+  </section>
+}
+
+pub view Congratulations() {
+  live shift = session.shift
+  live shape = session.game.board.shelves()
+  live blanks = session.game.puzzle.clues.blanks().size
+
+  <section class="note" id="solved">
+    <h2 class="triumph">"Spotless!"</h2>
+    <p>
+      "You worked out {@blanks} cells from {3 * @shift.level.pans - @blanks} clues. "
+      "Washing the pans in your order leaves exactly your rack and your log."
+    </p>
+    if ShiftNumber.of(@shift.number + 1) is some(number) {
+      <button class="primary" on.click={session.go_to_number(number)}>
+        "Start shift {number}"
+      </button>
+    }
+    if Level.all.get(Int(@shift.level) + 1) is some(level) {
+      <button on.click={session.open(session.progress.latest(level))}>
+        "Move up to {level.title}, with {level.pans} pans"
+      </button>
+    }
+  </section>
+  <section class="note" id="curiosity">
+    <h2>"A curious thing"</h2>
+    <p>
+      "Read along the order, skipping any pans you like. The longest growing run has "
+      <b>"{@shape[0].size} pans"</b>", as many as the top shelf. The longest shrinking run has "
+      <b>"{@shape.size} pans"</b>", one for each shelf."
+    </p>
+    <p class="muted">
+      "That always happens. Your dishwasher has been performing the Robinson–Schensted correspondence."
+    </p>
   </section>
 }
 

@@ -4,6 +4,7 @@
 .shirt { fill: #4f86b8 }
 .sleeve { stroke: #4479a9; stroke-width: 28 }
 .glove { stroke: #f6c635; stroke-width: 25 }
+.thumb { stroke-width: 11 }
 .apron { fill: #d9503a }
 .strap { stroke: #d9503a; stroke-width: 7 }
 .skin { fill: #dfa57c }
@@ -21,14 +22,11 @@
 .gleam { stroke: #fff9; stroke-width: 5 }
 
 .head { transform-origin: 123px 130px; transition: rotate 0.4s }
-.left { transform-origin: 76px 168px }
-.right { transform-origin: 170px 168px }
+.arm { transform-origin: 76px 168px }
 .is-scrubbing .head { rotate: 7deg }
 .is-scrubbing .arm { animation: scrub 0.22s ease-in-out infinite alternate }
 .is-scrubbing .bubble, .is-proud .bubble { animation: float 1.8s ease-out infinite }
-.arm { transition: rotate 0.5s }
-.is-proud .left { rotate: 125deg }
-.is-proud .right { rotate: -125deg }
+.is-proud .arm { animation: scrub 0.3s ease-in-out 8 alternate }
 
 @keyframes scrub { from { rotate: -5deg } to { rotate: 6deg } }
 @keyframes float { from { translate: 0 20px; opacity: 0 } 25% { opacity: 1 } to { translate: 6px -60px; opacity: 0 } }

@@ -11,16 +11,23 @@ pub view Dishwasher(mood: Mood) {
       <path class="skin" d="M109 120 h28 v20 q-14 14 -28 0z"/>
       <Head is_proud={mood == :proud}/>
     </g>
-    <g class="arm left">
-      <path class="sleeve" d="M76 168 Q54 196 58 218"/>
-      <path class="glove" d="M60 226 L94 262"/>
-    </g>
-    <g class="arm right">
-      <path class="sleeve" d="M170 168 Q192 196 188 218"/>
-      <path class="glove" d="M186 226 L152 262"/>
-    </g>
+    <Arm is_raised={mood == :proud}/>
+    <g transform="translate(246 0) scale(-1 1)"><Arm is_raised={mood == :proud}/></g>
     <Sink/>
   </svg>
+}
+
+view Arm(is_raised: Bool) {
+  <g class="arm">
+    if is_raised {
+      <path class="sleeve" d="M80 166 Q50 170 40 146"/>
+      <path class="glove" d="M37 132 L34 88"/>
+      <path class="glove thumb" d="M38 104 l17 -11"/>
+    } else {
+      <path class="sleeve" d="M76 168 Q54 196 58 218"/>
+      <path class="glove" d="M60 226 L94 262"/>
+    }
+  </g>
 }
 
 view Head(is_proud: Bool) {

@@ -62,12 +62,14 @@ li span { display: block; font-size: 0.75rem; color: var(--faint-ink); white-spa
 .turn { aspect-ratio: 1 }
 
 @container (width < 36rem) {
-  .wall { --plank: 0.25rem; --slot: min(4.5rem, (100cqw - 2.6rem) / var(--across)); --badge: 1.35; flex-wrap: wrap }
+  .wall { --plank: 0.25rem; --slot: min(4.5rem, (100cqw - 2.6rem) / var(--across)); --badge: 1.35; }
   .wall:not(.show) { --across: calc(2 * var(--places) + 0.3) }
   .wall:not(.show) .sink { display: none }
   .wall:not(.show) .slot { height: max(var(--slot), 2.75rem) }
   .crowded:not(.show) { --badge: 1.7 }
-  .show { --across: calc(var(--places) + 2.7) }
+  .show { --across: calc(var(--places) + 2.7); flex-wrap: wrap-reverse; align-items: start }
+  .show .log { --slot: 2.4rem }
+  .show .fixture:has(.log) { display: grid; justify-content: center; width: 100% }
   .fixture h2 { font-size: 1rem }
   .fixture h2 small { font-size: 0.7rem }
   .counter { padding-inline: 0.4rem }

@@ -1,4 +1,3 @@
-.pad { display: grid; gap: 0.5rem; padding: 0.6rem 0.75rem 0.7rem; background: var(--cabinet); color: var(--chalk) }
 .keys { display: flex; flex-wrap: wrap; justify-content: center; gap: 0.3rem }
 
 .key {
@@ -17,18 +16,9 @@
 .key :global(.handle) { stroke: #d9d2c5 }
 .key :global(.knob) { fill: #d9d2c5 }
 .key:hover:enabled { background: #ffffff40; translate: 0 -0.12rem }
-.key:focus-visible, .tools button:focus-visible { outline: 3px solid var(--yellow-chalk) }
 .key.used { background: none; box-shadow: none; opacity: 0.55 }
 .key:disabled { opacity: 0.2; filter: grayscale(0.8) }
 
-.tools { display: flex; justify-content: center; gap: 0.4rem }
-.tools button { background: none; color: inherit; box-shadow: inset 0 0 0 1px #ffffff38 }
-.tools button:hover:enabled { background: #ffffff26 }
-.tools button[aria-pressed="true"]:enabled { background: var(--cream); color: #2c2a26 }
-.tools .hint { color: var(--yellow-chalk) }
-
 @container (width < 36rem) {
-  .pad { padding-inline: 0.4rem }
   .long .key { width: min(3.3rem, 100% / round(up, var(--pans) / 2, 1) - 0.3rem) }
-  .tools button { flex: 1; flex-direction: column; gap: 0.1rem; height: auto; padding: 0.35rem 0; font-size: 0.75rem }
 }

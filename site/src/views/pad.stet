@@ -8,7 +8,7 @@ pub view Pad() {
   live grid = session.selected.grid
   live pans = session.game.board.pans()
 
-  <div class="pad">
+  <div class="cabinet">
     <div class="keys" class.long={@pans > 7} style.--pans={@pans} role="group" aria-label="Numbers">
       for number in 1..=@pans {
         <button
@@ -35,7 +35,7 @@ pub view Pad() {
       <button disabled={not session.can_redo} on.click={session.redo()}>
         <Icon name={icons.redo_2}/>"Redo"
       </button>
-      <button class="hint" disabled={session.hint is not none} on.click={session.take_hint()}>
+      <button class="bright" disabled={session.hint is not none} on.click={session.take_hint()}>
         <Icon name={icons.lightbulb}/>"Hint"
       </button>
     </div>

@@ -2,7 +2,7 @@
 import browser
 import icons { Icon }
 import widgets/toasts
-import ../rules/progress { Shift, ShiftNumber }
+import ../rules/progress { ShiftNumber }
 import ../rules/puzzle { Level }
 import ../session
 
@@ -33,7 +33,7 @@ pub view Shifts() {
       aria-label="Previous shift"
       data-tip="Previous shift"
       disabled={@number == 1}
-      on.click={go_to(@number - 1)}
+      on.click={session.go_to_number(@number - 1)}
     >
       <Icon name={icons.chevron_left}/>
     </button>
@@ -43,7 +43,7 @@ pub view Shifts() {
         inputmode="numeric"
         key={session.shift.name()}
         value={@number}
-        on.change={go_to(value)}
+        on.change={session.go_to_number(value)}
       />
     </label>
     <button
@@ -51,7 +51,7 @@ pub view Shifts() {
       aria-label="Next shift"
       data-tip="Next shift"
       disabled={ShiftNumber.of(@number + 1) is none}
-      on.click={go_to(@number + 1)}
+      on.click={session.go_to_number(@number + 1)}
     >
       <Icon name={icons.chevron_right}/>
     </button>
@@ -73,11 +73,6 @@ pub view Shifts() {
       <Icon name={icons.link}/>
     </button>
   </div>
-}
-
-fn go_to(wanted: Int) {
-  number = ShiftNumber.of(wanted) else return
-  session.open(Shift { ..session.shift, number })
 }
 
 fn share() {

@@ -1,0 +1,4 @@
+.minute { display: block; width: 100%; height: 100%; min-height: 0; padding: 0; border-radius: 0.6rem; transition: opacity 0.3s }
+.minute:hover { background: #8882 }
+.washed { opacity: 0.35 }
+.minute[aria-current] { background: color-mix(in srgb, var(--chosen) 35%, transparent) }
