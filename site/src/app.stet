@@ -1,9 +1,11 @@
 // The Dishwasher's Rack: a logic puzzle about a rack where each new pan bumps a larger one down.
+import icons { Icon }
 import site
 import widgets/toasts
 import widgets/tooltips
 import ./keyboard
 import ./session
+import ./sound
 import ./views/coach
 import ./views/pad
 import ./views/picker
@@ -13,12 +15,15 @@ import ./views/show
 
 const config = site.Config { base: "./" }
 
+with sound.Speaker = sound.Synthesizer {}
+
 view Page() {
   <div class="page" on.keydown={keyboard.press(event)}>
     <header>
       <img class="logo" src="icon.svg" alt=""/>
       <h1>"The Dishwasher’s Rack"</h1>
       <picker.Levels/>
+      <SoundButton/>
     </header>
     <main>
       <div class="kitchen">
@@ -49,4 +54,12 @@ view Page() {
     <toasts.ToastList/>
     <tooltips.Tooltips/>
   </div>
+}
+
+view SoundButton() {
+  live label = if sound.is_muted { "Turn the sound on" } else { "Turn the sound off" }
+
+  <button class="ghost icon" aria-label={@label} data-tip={@label} on.click={sound.toggle()}>
+    <Icon name={if sound.is_muted { icons.volume_x } else { icons.volume_2 }}/>
+  </button>
 }

@@ -1,5 +1,6 @@
 // Plays a shift's film, forward or backward, a beat at a time.
 import ./rules/film { Event }
+import ./sound
 import ./words
 
 const beat_time = 650ms
@@ -36,6 +37,7 @@ pub helper projector(order: List<Int>) {
 
       // allow(stops-itself): There's nothing to wait for after the last beat.
       @position += if is_forward { 1 } else { -1 }
+      sound.play(@beat.event)
       await sleep(if is_forward { beat_time } else { rewound_beat_time })
     }
   }
