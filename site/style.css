@@ -21,10 +21,16 @@
   --steel: light-dark(#d9dee1, #39444a);
   --dark-steel: light-dark(#a3adb3, #59666d);
   --cabinet: light-dark(#1f4f4a, #173835);
+  --handle: light-dark(#40372f, #b9b0a4);
   --cream: #fff8e8;
   --chosen: #f2a516;
   --wrong: light-dark(#c9302c, #ff8a80);
   --hinted: light-dark(#1877c9, #6cb9ff);
+}
+
+/* Everything is measured in rem, so this fills a large screen. */
+@media (width >= 105rem) and (height >= 56rem) {
+  :root { font-size: 120% }
 }
 
 body { background: var(--paper); color: var(--ink) }
@@ -39,6 +45,23 @@ h1, h2, h3 { font-family: var(--font-heading) }
 .tools button:hover:enabled { background: #ffffff26 }
 .tools button[aria-pressed="true"]:enabled { background: var(--cream); color: #2c2a26 }
 .tools .bright { color: var(--yellow-chalk) }
+
+.key {
+  --handle: #d9d2c5;
+  --badge: 1.15;
+  aspect-ratio: 1;
+  min-height: 0;
+  padding: 0.2rem;
+  border-radius: 0.6rem;
+  background: #ffffff26;
+  box-shadow: 0 0.15rem 0 #0004;
+  color: var(--yellow-chalk);
+  transition: translate 0.1s, opacity 0.15s;
+}
+
+.key:hover:enabled { background: #ffffff40; translate: 0 -0.12rem }
+.key.used { background: none; box-shadow: none; opacity: 0.55 }
+.key:disabled { opacity: 0.2; filter: grayscale(0.8) }
 
 @container (width < 36rem) {
   .cabinet { padding-inline: 0.4rem }

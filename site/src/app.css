@@ -22,6 +22,9 @@ aside { display: grid; grid-template-columns: minmax(0, 1fr); gap: 0.7rem }
 
 @media (width < 40rem) {
   .page { padding-inline: 0.4rem }
-  h1 { font-size: 1.15rem }
+  header { column-gap: 0.3rem }
+  h1 { font-size: clamp(0.95rem, 4.6vw, 1.3rem) }
+  .help { padding-inline: 0.6rem }
+  .help span { display: none }
   .logo { width: 1.75rem; height: 1.75rem }
 }

@@ -7,6 +7,7 @@ import ./keyboard
 import ./session
 import ./sound
 import ./views/coach
+import ./views/guide
 import ./views/pad
 import ./views/picker
 import ./views/play
@@ -18,11 +19,16 @@ const config = site.Config { base: "./" }
 with sound.Speaker = sound.Synthesizer {}
 
 view Page() {
-  <div class="page" on.keydown={keyboard.press(event)}>
+  var is_guide_open = false
+
+  <div class="page" on.keydown={if not @is_guide_open { keyboard.press(event) }}>
     <header>
       <img class="logo" src="icon.svg" alt=""/>
       <h1>"The Dishwasher’s Rack"</h1>
       <picker.Levels/>
+      <button class="help" aria-label="How to play" on.click={@is_guide_open = true}>
+        <Icon name={icons.circle_question_mark}/><span>"How to play"</span>
+      </button>
       <SoundButton/>
     </header>
     <main>
@@ -45,12 +51,13 @@ view Page() {
         } else if session.hint is some(hint) {
           <coach.HintCard hint={hint}/>
         } else {
-          <coach.Status/>
+          <coach.Status on.practice={@is_guide_open = true}/>
           <scratch.Rewinding board={session.game.board}/>
           <scratch.Replaying board={session.game.board}/>
         }
       </aside>
     </main>
+    if @is_guide_open { <guide.Guide on.close={@is_guide_open = false}/> }
     <toasts.ToastList/>
     <tooltips.Tooltips/>
   </div>

@@ -37,11 +37,11 @@ pub fn solve_breakfast(tab: BrowserTab) {
   for index, pan in [2, 5, 1, 4] { fill(tab, "order", index, pan) }
 }
 
-// Where a show draws each of five pans, as slots across and down, or "-" for one that's hidden.
+// Where a show draws each pan, as slots across and down, or "-" for one that's hidden.
 pub fn spots(tab: BrowserTab) -> List<Text> {
-  List.filled_by(5, index => {
-    if tab.count(css("#pan-{index + 1}.dirty")) > 0 { return "-" }
-    style = tab.attribute(css("#pan-{index + 1}"), "style") else ""
+  List.filled_by(tab.count(css(".flying")), index => {
+    if tab.count(css(".pan-{index + 1}.dirty")) > 0 { return "-" }
+    style = tab.attribute(css(".pan-{index + 1}"), "style") else ""
     style.replace(" ", "").replace("--x:", "").replace(";--y:", ",").replace(";", "")
   })
 }

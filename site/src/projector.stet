@@ -3,13 +3,11 @@ import ./rules/film { Event }
 import ./sound
 import ./words
 
-const beat_time = 650ms
-
 // Rewinding is the part that people have to learn, so it leaves more time to read.
 const rewound_beat_time = 1500ms
 
 // It starts at the end of the film, and always runs toward `target`.
-pub helper projector(order: List<Int>) {
+pub helper projector(order: List<Int>, beat_time: Duration) {
   var beats = film.of_order(order)
   var position = @beats.size - 1
   var target = @position
@@ -21,6 +19,8 @@ pub helper projector(order: List<Int>) {
   pub live is_running = @position != @target
   pub live is_at_start = @position == 0
   pub live is_at_end = @position == @beats.size - 1
+
+  pub live has_rewound = @undone is not none
 
   pub live caption = match @undone {
     some(event) => words.backward(event, @beats[@position + 1].minute)
@@ -58,6 +58,14 @@ pub helper projector(order: List<Int>) {
   pub fn play_minute(minute: Int) {
     cut_to(minute - 1)
     go_to(minute)
+  }
+
+  // Switches to an order that differs from what has been played only in its last pan.
+  pub fn play_ending_of(longer: [Int]) {
+    if @beat.minute >= longer.size { cut_to(longer.size - 1) }
+    @beats = film.of_order(longer)
+    @undone = none
+    go_to(longer.size)
   }
 
   fn cut_to(minute: Int) {

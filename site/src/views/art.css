@@ -9,8 +9,8 @@
 }
 
 .enamel { fill: var(--enamel); stroke: var(--edge); stroke-width: 2 }
-.handle { stroke: light-dark(#40372f, #b9b0a4); stroke-width: 6.5 }
-.knob { fill: light-dark(#40372f, #b9b0a4) }
+.handle { stroke: var(--handle); stroke-width: 6.5 }
+.knob { fill: var(--handle) }
 .rim { stroke: var(--edge); stroke-width: 5 }
 .shine { stroke: #fff; stroke-width: 2.5; opacity: 0.4 }
 

@@ -11,7 +11,7 @@ import ../session
 import ../words
 import ./diagram { Diagram }
 
-pub view Status() {
+pub view Status(on.practice) {
   live board = session.game.board
 
   <section class="note" id="status" aria-live="polite">
@@ -30,6 +30,11 @@ pub view Status() {
         " on the top shelf, which drops a shelf and does the same. With none larger, it joins the end."
       </p>
       <p>"Pick a blank, then a number. Both grids grow to the right and downward."</p>
+      if session.progress.solved_count(session.shift.level) == 0 {
+        <button class.primary={session.is_untouched} on.click={on.practice()}>
+          "Try it on a practice rack"
+        </button>
+      }
     }
   </section>
 }

@@ -67,9 +67,9 @@ li span { display: block; font-size: 0.75rem; color: var(--faint-ink); white-spa
   .wall:not(.show) .sink { display: none }
   .wall:not(.show) .slot { height: max(var(--slot), 2.75rem) }
   .crowded:not(.show) { --badge: 1.7 }
-  .show { --across: calc(var(--places) + 2.7); flex-wrap: wrap-reverse; align-items: start }
-  .show .log { --slot: 2.4rem }
-  .show .fixture:has(.log) { display: grid; justify-content: center; width: 100% }
+  .show { --across: calc(var(--places) + 2.7); --slot: min(3.25rem, (100cqw - 2.6rem) / var(--across)); flex-wrap: wrap-reverse }
+  .show h2 small { display: none }
+  .show .log { --slot: 1.9rem; --plank: 0.2rem }
   .fixture h2 { font-size: 1rem }
   .fixture h2 small { font-size: 0.7rem }
   .counter { padding-inline: 0.4rem }

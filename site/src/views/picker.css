@@ -7,7 +7,7 @@
 .shifts input { width: 4rem; padding-inline: 0.2rem; font: inherit; text-align: center }
 .end { margin-left: auto }
 
-@media (width < 48rem) {
+@media (width < 58rem) {
   .levels { order: 1; display: flex; width: 100% }
   .levels button { flex: 1; padding-inline: 0 }
 }

@@ -8,7 +8,7 @@ import ./stage { Stage }
 
 pub view Show(board: Board, starts_itself: Bool) {
   live order = board.opening()
-  live player = projector(@order)
+  live player = projector(@order, 700ms)
 
   // The finished rack gets a moment to be admired, and someone may take the controls meanwhile.
   task start {

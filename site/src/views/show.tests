@@ -32,7 +32,7 @@ test "solving starts a replay, which begins empty and ends on both grids" {
 test "a minute is played from the order, and paused in the middle of its bumps" {
   tab = solved_tab()
   tab.click("Play minute 5, pan 3")
-  wait(700ms)
+  wait(750ms)
   tab.click("Pause")
   wait(10s)
   expect caption(tab) == "Pan 3 bumps pan 4, the first larger one on shelf 1."

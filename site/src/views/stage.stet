@@ -52,8 +52,7 @@ view FlyingPan(pan: Int, pans: Int, whereabouts: Whereabouts, shelves: Int) {
   live spot = spot_of(whereabouts, shelves)
 
   <div
-    id="pan-{pan}"
-    class="flying"
+    class="flying pan-{pan}"
     class.dirty={whereabouts == :dirty}
     class.in-hand={whereabouts == :in_hand}
     class.falling={whereabouts is :falling(_)}
