@@ -1,5 +1,5 @@
-import test_tabs { css, open_tab }
-import ./helpers { cell, drawn, marked, fill }
+import test_tabs { BrowserTab, css, open_tab }
+import ./helpers { cell, drawn, marked, solve_breakfast, fill }
 
 with test_tabs
 
@@ -70,4 +70,41 @@ test "the selected cell lights up its slot, its pan and its minute in the other 
   expect marked(tab, "linked") == ["Rack slot D: pan 4, a clue", "Minute 4 of the order: blank"]
   fill(tab, "order", 2, 4)
   expect marked(tab, "linked") == ["Rack slot D: pan 4, a clue", "Log slot C: minute 3, a clue"]
+}
+
+test "the hints alone solve a puzzle of every level, at the size of a phone and of a laptop" {
+  set_time_limit(120s)
+  for (width, height) in [(360, 740), (1280, 720)] {
+    for shift in ["breakfast-2", "lunch-2", "dinner-2", "banquet-3"] {
+      tab = open_tab("/?shift={shift}", browser: "{shift}-{width}")
+      tab.resize(width, height)
+      expect fits(tab)
+      for _ in 0..3 * tab.count(css(".cell:not(.clue)")) { tab.press("h") }
+      expect tab.is_visible("Spotless!") and fits(tab)
+      tab.close()
+    }
+  }
+}
+
+// The kitchen clips what's in it, so the grids are measured too.
+fn fits(tab: BrowserTab) -> Bool {
+  kitchen = tab.bounding_box(css(".kitchen"))
+  not tab.overflows_horizontally(css("html")) and [".rack", ".log"].all(name => {
+    grid = tab.bounding_box(css(name))
+    kitchen.x <= grid.x and grid.x + grid.width <= kitchen.x + kitchen.width
+  })
+}
+
+test "random clicking and typing never breaks the page" {
+  set_time_limit(120s)
+  for shift in ["breakfast-1", "dinner-1"] {
+    open_tab("/?shift={shift}", browser: shift).run_random_steps(150)
+  }
+}
+
+test "nor does it break a replay" {
+  set_time_limit(120s)
+  tab = open_tab("/")
+  solve_breakfast(tab)
+  tab.run_random_steps(60)
 }

@@ -1,4 +1,4 @@
-import ./helpers { Pans, masked, random_boards }
+import ./helpers { Pans, all_orders, masked, random_boards }
 
 const order = [4, 2, 7, 3, 6, 1, 5]
 const plain = Skill { trials: 0, knows_pairs: false }
@@ -68,4 +68,27 @@ test "every step from part of a true board is true, and fills a blank" (pans: Pa
   }
 
   expect recovered(shown, expert).blanks().size == shown.blanks().size - taken.size
+}
+
+test "the first step is true on every board of four pans, whichever cells are blank" {
+  set_time_limit(120s)
+  for washed in all_orders(4) {
+    whole = board.finished(washed)
+    cells = whole.cells()
+    for blanks in 0..1 << cells.size {
+      var shown = copy whole
+      for bit, cell in cells {
+        if (blanks >> bit) & 1 == 1 { shown.write(cell, none) }
+      }
+
+      if next_step(shown, expert) is some(step) { expect whole.at(step.cell) == step.number }
+    }
+  }
+}
+
+test "nothing objects to a true guess" (pans: Pans, seed: Int) {
+  (whole, shown) = random_boards(pans, seed)
+  for cell in shown.blanks() {
+    expect objection_to(shown, Guess { cell, number: whole.at(cell) else 0 }, expert) is none
+  }
 }
