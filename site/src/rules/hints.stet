@@ -41,14 +41,12 @@ data Choice { question: Question, answers: List<Guess> }
 
 pub fn next_step(board: Board, skill: Skill) -> Step? {
   survey = Survey(board)
-  choices = choices_on(survey).sorted_by(choice => choice.answers.size)
-  if choices.first() is some(choice) and choice.answers is [only] {
+  if choices_on(survey, 1).first() is some(choice) and choice.answers is [only] {
     return Step { cell: only.cell, number: only.number, reason: :only_answer(choice.question, []) }
   }
 
   if (by_rewinding(survey) else by_replaying(board)) is some(step) { return step }
-  for choice in choices {
-    if choice.answers.size > skill.trials + 1 { break }
+  for choice in choices_on(survey, skill.trials + 1) {
     if by_trials(board, choice, skill) is some(step) { return step }
   }
 
@@ -74,31 +72,28 @@ pub fn recovered(board: Board, skill: Skill) -> Board {
   filled
 }
 
-fn choices_on(survey: Survey) -> List<Choice> {
-  var by_cell = List<Choice>(), by_number = List<Choice>()
+// The choices that have at most `most` answers, with the narrowest first. Making a puzzle asks for
+// these thousands of times, so the others aren't even listed.
+fn choices_on(survey: Survey, most: Int) -> List<Choice> {
+  var choices = List<Choice>()
   for grid in Grid.all {
     blanks = survey.board.cells_of(grid).filter(cell => survey.board.at(cell) is none)
     unused = survey.board.unused(grid)
-    guesses = blanks.flat_map(cell => {
-      unused.filter(number => survey.allows(cell, number)).map(number => Guess { cell, number })
-    })
-
     for cell in blanks {
-      by_cell.push(Choice {
-        question: :which_number,
-        answers: guesses.filter(it => it.cell == cell),
-      })
+      span = survey.span(cell)
+      if unused.count(number => span.has(number)) > most { continue }
+      answers = unused.filter(number => span.has(number)).map(number => Guess { cell, number })
+      choices.push(Choice { question: :which_number, answers })
     }
 
     for number in unused {
-      by_number.push(Choice {
-        question: :which_cell,
-        answers: guesses.filter(it => it.number == number),
-      })
+      if blanks.count(cell => survey.span(cell).has(number)) > most { continue }
+      answers = survey.homes(grid, number).map(cell => Guess { cell, number })
+      choices.push(Choice { question: :which_cell, answers })
     }
   }
 
-  by_cell + by_number
+  choices.sorted_by(choice => choice.answers.size * 2 + Int(choice.question))
 }
 
 // Undoing a minute ties a slot of the rack to a minute of the order, so either fills the other.

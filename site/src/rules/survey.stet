@@ -8,6 +8,8 @@ pub data Span { least: Int, most: Int }
 
 pub fn Span.is_empty(self) -> Bool { @least > @most }
 
+pub fn Span.has(self, number: Int) -> Bool { @least <= number <= @most }
+
 // Whether one slot has to hold less than another, since it's neither lower nor further right.
 pub fn comes_before(first: Slot, second: Slot) -> Bool {
   first != second and first.shelf <= second.shelf and first.place <= second.place
@@ -26,8 +28,7 @@ pub fn Survey.span(self, cell: Cell) -> Span { @spans[Int(cell.grid)][cell.index
 // Whether a cell holds a number, or is blank and has room for it.
 pub fn Survey.allows(self, cell: Cell, number: Int) -> Bool {
   if @board.at(cell) is some(held) { return held == number }
-  span = @span(cell)
-  span.least <= number <= span.most and @board.find(cell.grid, number) is none
+  @span(cell).has(number) and @board.find(cell.grid, number) is none
 }
 
 // The cells of a grid that allow a number.
