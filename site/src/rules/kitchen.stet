@@ -1,6 +1,6 @@
 // The kitchen partway through a shift: what has been washed, where it stands, and when each slot
 // first filled. This is the Robinson–Schensted correspondence, one pan at a time.
-import ./shelves { Route, Shelves, copies, is_increasing, length, put_away }
+import ./shelves { Route, Shelves, copies, follows_the_rule, is_increasing, put_away }
 
 pub type Kitchen {
   pub readonly order: List<Int> = [],
@@ -31,7 +31,7 @@ pub fn Kitchen.new() -> Kitchen {
 // Washes one more pan, and returns its route.
 pub fn Kitchen.wash(edit self, pan: Int) -> Route {
   require not @order.has(pan)
-  claim @order == old @order + [pan]
+  claim @order == old @order + [pan] and follows_the_rule(old @rack, @rack, pan, result)
 
   // The new minute is written in the slot that has just filled, and no other minute moves.
   claim result.size > 0 and @log[result.size - 1][result[result.size - 1]] == @order.size

@@ -24,6 +24,12 @@ pub type Puzzle {
   // Replaying the solution's order reproduces both of its grids.
   claim @solution.is_solved()
 
+  // No clue misleads the player.
+  claim @clues.slots == @solution.slots
+  claim every cell: Cell {
+    if @clues.has(cell) and @clues.at(cell) is some(clue) { @solution.at(cell) == clue }
+  }
+
   // Every clue that was removed comes back by the hint engine's steps.
   claim hints.recovered(@clues, @level.skill) == @solution
 

@@ -58,6 +58,27 @@ spec fn joins(before: [List<Int>], after: [List<Int>], pan: Int, shelf: Int) -> 
   (every other in before[shelf] { other < pan }) and after[shelf] == before[shelf] + [pan]
 }
 
+// This is the dishwasher's rule. A pan bumps one down from each shelf of its route but the last,
+// where the pan that arrives joins the end. The shelves below that aren't touched.
+pub spec fn follows_the_rule(
+  before: [List<Int>],
+  after: [List<Int>],
+  pan: Int,
+  route: [Int],
+) -> Bool {
+  last = route.size - 1
+  0 <= last <= before.size
+    and after.size == max(before.size, last + 1)
+    and (every shelf in 0..last { 0 <= route[shelf] < before[shelf].size })
+    and (every shelf in 0..last {
+      bumps(before[shelf], after[shelf], arriving(before, pan, route, shelf), route[shelf])
+    })
+    and joins(before, after, arriving(before, pan, route, last), last)
+    and route[last] == length(before, last)
+    and every shelf in last + 1..after.size { after[shelf] == before[shelf] }
+}
+
+// Whether a pan is larger than the one in a slot, and smaller than any that's right below that.
 spec fn fits_below(rack: [List<Int>], shelf: Int, place: Int, pan: Int) -> Bool {
   0 <= place < length(rack, shelf)
     and rack[shelf][place] < pan
@@ -76,17 +97,7 @@ pub fn put_away(edit rack: Shelves, pan: Int) -> Route {
     copies(rack, size) == copies(old rack, size) + (if size == pan { 1 } else { 0 })
   }
 
-  // This is the dishwasher's rule, shelf by shelf.
-  spec last = result.size - 1
-  claim 0 <= last <= (old rack).size and rack.size == max((old rack).size, last + 1)
-  claim every shelf in 0..last { 0 <= result[shelf] < (old rack)[shelf].size }
-  claim every shelf in 0..last {
-    bumps((old rack)[shelf], rack[shelf], arriving(old rack, pan, result, shelf), result[shelf])
-  }
-
-  claim joins(old rack, rack, arriving(old rack, pan, result, last), last)
-  claim result[last] == length(old rack, last)
-  claim every shelf in last + 1..rack.size { rack[shelf] == (old rack)[shelf] }
+  claim follows_the_rule(old rack, rack, pan, result)
 
   var held = pan, route = List<Int>()
   for shelf in 0..rack.size {
@@ -166,7 +177,8 @@ pub fn slots_of(shelves: Shelves) -> List<Slot> {
 pub fn read_slots(shelves: Shelves, slots: [Slot]) -> List<Int?> {
   proved require is_reading_order(slots) and every slot in slots { is_on(shelves, slot) }
   proved require every number: Int { copies(shelves, number) <= 1 }
-  claim result == slots.map(slot => some(shelves[slot.shelf][slot.place]))
+  claim result.size == slots.size
+  claim every at, slot in slots { result[at] == shelves[slot.shelf][slot.place] }
   claim every entry in result { entry is some(number) and copies(shelves, number) > 0 }
   claim every b in 0..result.size {
     every a in 0..b { result[a] != result[b] }
