@@ -49,7 +49,6 @@ fn with_every_clue(level: Level, order: [Int]) -> Puzzle {
   claim result.level == level
 
   solution = board.finished(order)
-  prove solution.opening() == order
   Puzzle { level, clues: solution, solution }
 }
 

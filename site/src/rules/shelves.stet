@@ -101,9 +101,6 @@ pub fn put_away(edit rack: Shelves, pan: Int) -> Route {
 
   var held = pan, route = List<Int>()
   for shelf in 0..rack.size {
-    invariant route.size == shelf and rack.size == (old rack).size
-    invariant every lower in shelf..rack.size { rack[lower] == (old rack)[lower] }
-    invariant every upper in 0..shelf { 0 <= route[upper] < (old rack)[upper].size }
     invariant held == arriving(old rack, pan, route, shelf)
     invariant every upper in 0..shelf {
       bumps((old rack)[upper], rack[upper], arriving(old rack, pan, route, upper), route[upper])
@@ -115,6 +112,8 @@ pub fn put_away(edit rack: Shelves, pan: Int) -> Route {
     }
 
     invariant rack.sum(row => row.size) == (old rack).sum(row => row.size)
+
+    // The rack is sorted after every bump, and not just at the end.
     invariant is_increasing(rack)
 
     // A bumped pan is larger than the one that took its place, and smaller than the one below that.
@@ -162,9 +161,6 @@ pub fn slots_of(shelves: Shelves) -> List<Slot> {
     for place in 0..row.size {
       invariant slots.size == shelves[..shelf].sum(it => it.size) + place
         and is_reading_order(slots)
-      invariant every slot in slots {
-        is_on(shelves, slot) and (slot.shelf, slot.place) < (shelf, place)
-      }
 
       slots.push(Slot { shelf, place })
     }
@@ -184,19 +180,5 @@ pub fn read_slots(shelves: Shelves, slots: [Slot]) -> List<Int?> {
     every a in 0..b { result[a] != result[b] }
   }
 
-  prove every b in 0..slots.size {
-    every a in 0..b {
-      shelves[slots[a].shelf][slots[a].place] != shelves[slots[b].shelf][slots[b].place]
-    }
-  } by {
-    differ(shelves, slots[a], slots[b])
-  }
-
   slots.map(slot => some(shelves[slot.shelf][slot.place]))
-}
-
-proof fn differ(shelves: [List<Int>], a: Slot, b: Slot) {
-  require is_on(shelves, a) and is_on(shelves, b) and (a.shelf, a.place) < (b.shelf, b.place)
-  require copies(shelves, shelves[a.shelf][a.place]) <= 1
-  claim shelves[a.shelf][a.place] != shelves[b.shelf][b.place]
 }
