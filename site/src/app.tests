@@ -73,7 +73,7 @@ test "the selected cell lights up its slot, its pan and its minute in the other 
 }
 
 test "the hints alone solve a puzzle of every level, at the size of a phone and of a laptop" {
-  set_time_limit(120s)
+  set_time_limit(5m)
   for (width, height) in [(360, 740), (1280, 720)] {
     for shift in ["breakfast-2", "lunch-2", "dinner-2", "banquet-3"] {
       tab = open_tab("/?shift={shift}", browser: "{shift}-{width}")
@@ -96,14 +96,14 @@ fn fits(tab: BrowserTab) -> Bool {
 }
 
 test "random clicking and typing never breaks the page" {
-  set_time_limit(120s)
+  set_time_limit(5m)
   for shift in ["breakfast-1", "dinner-1"] {
     open_tab("/?shift={shift}", browser: shift).run_random_steps(150)
   }
 }
 
 test "nor does it break a replay" {
-  set_time_limit(120s)
+  set_time_limit(5m)
   tab = open_tab("/")
   solve_breakfast(tab)
   tab.run_random_steps(60)

@@ -23,7 +23,12 @@ var listener = Listener()
 
 pub fn press(event: KeyEvent) {
   if event.in_text_field or session.is_solved { return }
-  if @listener.press(event, commands) is some(action) { return run(action) }
+  if @listener.press(event, commands) is some(action) {
+    // A key that's held down mustn't run through every hint, or flicker between notes and ink.
+    if not (event.repeat and action is :hint | :notes) { run(action) }
+    return
+  }
+
   if event.ctrl or event.meta or event.alt or event.repeat { return }
   if event.key == "Delete" { session.erase() }
   if event.key.parse_digits(10) is some(digit) { type_digit(digit, event.time_stamp) }

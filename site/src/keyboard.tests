@@ -55,3 +55,15 @@ test "typing a shift's number writes nothing on the board" {
   tab.press_in("Shift", "1")
   expect drawn(tab, "rack") == ". . . 4 ."
 }
+
+test "holding the hint key down gives one hint, and holding an arrow keeps moving" {
+  tab = open_tab("/")
+  for key in ["h", "right"] {
+    tab.key_down(key)
+    for _ in 0..5 { tab.key_repeat(key) }
+    tab.key_up(key)
+  }
+
+  expect tab.is_visible("Show me why") and drawn(tab, "rack") == ". . . 4 ."
+  expect tab.is_focused(cell("log", 1))
+}

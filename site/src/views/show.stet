@@ -34,10 +34,10 @@ pub view Show(board: Board, starts_itself: Bool) {
       </button>
     }
   </grids.Order>
-  <Controls player={@player}/>
+  <Controls player={@player} takes_focus={starts_itself}/>
 }
 
-view Controls(player: projector) {
+view Controls(player: projector, takes_focus: Bool) {
   <div class="cabinet">
     <p class="caption" role="status">{player.caption}</p>
     <div class="tools">
@@ -46,7 +46,7 @@ view Controls(player: projector) {
       </button>
       <button
         class="bright"
-        autofocus
+        autofocus={takes_focus}
         on.click={if player.is_running { player.pause() } else { player.play() }}
       >
         if player.is_running {

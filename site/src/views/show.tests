@@ -73,3 +73,11 @@ test "the next puzzle can be started in the middle of a replay" {
   tab.click("Move up to Lunch, with 7 pans")
   expect drawn(tab, "order") == ". 3 . 1 . . ."
 }
+
+test "winning moves the focus to the replay, but browsing past a solved shift doesn't" {
+  tab = solved_tab()
+  expect tab.is_focused("Replay the shift")
+  tab.click("Lunch, 7 pans, 0 solved")
+  tab.click("Breakfast, 5 pans, 1 solved")
+  expect tab.is_visible("Replay the shift") and tab.is_focused("Breakfast, 5 pans, 1 solved")
+}
