@@ -30,6 +30,20 @@ test "the pad won't move a clue, or write over one" {
   expect tab.is_disabled("Write pan 3") and tab.is_disabled("Erase")
 }
 
+test "the pad dims the numbers that the selected grid already has" {
+  tab = open_tab("/")
+  fill(tab, "rack", 0, 1)
+  expect tab.texts(css(".key.used")) == ["1", "4"]
+  tab.click(cell("log", 0))
+  expect tab.texts(css(".key.used")) == ["3", "4"]
+}
+
+test "a larger pan is drawn larger" {
+  tab = open_tab("/?shift=banquet-1")
+  heights = List.filled_by(12, at => tab.bounding_box(css(".key:nth-child({at + 1}) .pan")).height)
+  for at in 1..12 { expect heights[at - 1] < heights[at] }
+}
+
 test "undo and redo go a move at a time, and a move that changes nothing isn't one" {
   tab = open_tab("/")
   tab.click("Erase")

@@ -1,8 +1,9 @@
-import ./rules/board { Cell }
+import ./rules/board { Cell, Grid }
 import ./rules/helpers { masked }
 import ./rules/hints { Skill }
 import ./rules/pairs { Pair }
 import ./rules/puzzle { Level }
+import ./rules/survey { Survey }
 
 const order = [4, 2, 7, 3, 6, 1, 5]
 const patient = Skill { trials: 1, knows_pairs: false }
@@ -48,6 +49,67 @@ test "a breach says which way its pair has to go" {
     == "Minute 4 washes a smaller pan than minute 3, so it must fill a lower shelf. The log doesn’t allow that."
   expect of_breach(Breach { pair: Pair { kind: :sizes, first: 3 }, must_be_lower: false })
     == "Pan 4 is washed after pan 3, so it can’t end on a lower shelf. The rack doesn’t allow that."
+}
+
+test "the other two breaches say the opposite" {
+  expect of_breach(Breach { pair: Pair { kind: :minutes, first: 1 }, must_be_lower: false })
+    .starts_with("Minute 2 washes a larger pan than minute 1, so it can’t fill a lower shelf.")
+  expect of_breach(Breach { pair: Pair { kind: :sizes, first: 1 }, must_be_lower: true })
+    .starts_with("Pan 2 is washed before pan 1, so it must end on a lower shelf.")
+}
+
+test "the places that a number could go are listed in order, by minute or by letter" {
+  for (grid, expected) in [
+    (Grid.order, "Pan 2 can only be washed in minute 1, 3 or 5."),
+    (Grid.log, "Minute 2 can only go in log slot A, C or E."),
+  ] {
+    trials = [4, 0].map(index => {
+      cell = Cell { grid, index }
+      Trial { guess: Guess { cell, number: 2 }, objection: :dead_end(cell) }
+    })
+
+    step = Step {
+      cell: Cell { grid, index: 2 },
+      number: 2,
+      reason: :only_answer(:which_cell, trials),
+    }
+
+    expect possibilities(step, :which_cell) == expected
+  }
+}
+
+fn rewound_with(rack: Str, index: Int, pan: Int) -> Text {
+  wrong = masked(order, rack, "... .. .7", ".......").with_entry(Cell { grid: :order, index }, pan)
+  turn = rewind.turns(Survey(wrong))[0]
+  :clashes(routes) = turn.outcome else panic("no clash")
+  of_rewind(wrong, turn, routes)
+}
+
+test "a rewind's clash says what's wrong with the pan that comes off" {
+  expect rewound_with("135 26 47", 0, 5)
+    == "Then rewinding shows that minute 7 washed pan 5. But the order has that at another minute."
+  expect rewound_with("13. 2. ..", 6, 1)
+    == "Then rewinding shows that minute 7 washed pan 3 or pan C. But the order says pan 1, which can’t be the same one."
+}
+
+test "a nudge names the cell and the way to it, but not its number" {
+  for (rack, log, washed, expected) in [
+    (
+      "13. .. ..",
+      "1.. .. ..",
+      ".......",
+      "One of the missing numbers fits nowhere but in rack slot D.",
+    ),
+    ("13. 2. ..", "135 24 67", "......5", "Rewind minute 7, and you’ll know rack slot C."),
+    (
+      "1.. .. ..",
+      "1.. .. ..",
+      "42.....",
+      "Replay the order from the start, and you’ll know log slot D.",
+    ),
+  ] {
+    expect hints.next_step(masked(order, rack, log, washed), patient).map(nudge) == expected
+  }
 }
 
 test "every step of many puzzles can be explained, with a pan at each point of its arrows" {
