@@ -1,5 +1,5 @@
 // The three linked grids as a player sees them, with any number of cells still blank.
-import ./kitchen
+import ./kitchen { Kitchen }
 import ./shelves { Shelves, Slot, read_slots, slots_of }
 
 pub type Grid = rack | log | order
@@ -43,15 +43,22 @@ spec fn leads(first: Slot, second: Slot) -> Bool {
   (second.shelf - first.shelf, second.place - first.place) is (0, 1) | (1, 0)
 }
 
+// Whether a board has the kitchen's order, and the same pan and minute in each of its slots.
+pub spec fn shows(board: Board, ending: Kitchen) -> Bool {
+  board.order == ending.order.map(pan => some(pan))
+    and board.slots == slots_of(ending.rack)
+    and every index, slot in board.slots {
+      board.rack[index] == ending.rack[slot.shelf][slot.place]
+        and board.log[index] == ending.log[slot.shelf][slot.place]
+    }
+}
+
 // The board that a whole shift leaves. The order has to have each size from 1 up, once.
 pub fn finished(order: [Int]) -> Board {
   require order.all(pan => 1 <= pan <= order.size)
   claim result.order == order.map(pan => some(pan)) and result.is_full()
   claim increases(result.rack, result.slots) and increases(result.log, result.slots)
-  claim every index, slot in result.slots {
-    result.rack[index] == kitchen.after(order).rack[slot.shelf][slot.place]
-      and result.log[index] == kitchen.after(order).log[slot.shelf][slot.place]
-  }
+  claim shows(result, kitchen.after(order))
 
   ending = kitchen.after(order)
   slots = slots_of(ending.rack)
@@ -65,6 +72,7 @@ pub fn finished(order: [Int]) -> Board {
 
 // A board is solved when replaying its order reproduces both grids exactly.
 pub fn Board.is_solved(self) -> Bool {
+  claim if result { shows(self, kitchen.after(@opening())) }
   claim if result {
     @is_full() and increases(@rack, @slots) and increases(@log, @slots)
   }
