@@ -35,7 +35,7 @@ view Head(is_proud: Bool) {
     <circle class="hair" cx="123" cy="80" r="43"/>
     <path class="ears" d="M83 94 h0 M163 94 h0"/>
     <ellipse class="skin" cx="123" cy="93" rx="39" ry="37"/>
-    <path class="hair" d="M82 62 h82 l-2 16 q-22 -2 -32 -10 q-18 12 -46 10z"/>
+    <path class="hair" d="M84 54 h78 v24 q-22 -2 -32 -10 q-18 12 -46 10z"/>
     <path class="cap" d="M80 64 l6 -36 q37 -14 74 0 l6 36 q-43 -12 -86 0z"/>
     <path class="band" d="M84 53 q39 -12 78 0"/>
     <circle class="cheek" cx="101" cy="105" r="7"/>
