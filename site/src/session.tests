@@ -105,3 +105,17 @@ test "storage that can't be read is a fresh start" {
   tab.reload()
   expect drawn(tab, "rack") == ". . . 4 ."
 }
+
+// site/test/shifts.sh pins every puzzle in a native build. This shows that the page's script agrees.
+test "a link to the last shift of each level opens the puzzle that it always has" {
+  set_time_limit(120s)
+  for (level, clues) in [
+    ("breakfast", ". . . . 3 / . . . . 5 / 3 5 . . ."),
+    ("lunch", ". . . . . . 5 / . . . 4 . . . / . 6 . . . . 2"),
+    ("dinner", ". . . . . 2 . . . / . . . . . . 8 . 6 / 4 . . 2 . . . . 5"),
+    ("banquet", ". . 4 . 10 . . . . 11 . . / . . 6 . . 3 . 12 . . . 9 / 8 . 7 . . . . 1 3 . . ."),
+  ] {
+    tab = open_tab("/?shift={level}-9999", browser: level)
+    expect ["rack", "log", "order"].map(grid => drawn(tab, grid)).join(" / ") == clues
+  }
+}
