@@ -106,7 +106,8 @@ test "storage that can't be read is a fresh start" {
   expect drawn(tab, "rack") == ". . . 4 ."
 }
 
-// site/test/shifts.sh pins every puzzle in a native build. This shows that the page's script agrees.
+// site/test/shifts.sh pins every puzzle in a native build. This shows that the page's script
+// agrees.
 test "a link to the last shift of each level opens the puzzle that it always has" {
   set_time_limit(120s)
   for (level, clues) in [

@@ -2,11 +2,21 @@
 // first filled. This is the Robinson–Schensted correspondence, one pan at a time.
 import ./shelves { Route, Shelves, copies, follows_the_rule, is_increasing, put_away }
 
+part proofs/kitchen
+
 pub type Kitchen {
   pub readonly order: List<Int> = [],
   pub readonly rack: Shelves = [],
   pub readonly log: Shelves = [],
+  // Only proofs keep these: the rack after each number of minutes, and the route of each pan.
+  pub readonly racks: ProofOnly<List<Shelves>> = proof_only([[]]),
+  pub readonly routes: ProofOnly<List<Route>> = proof_only([]),
 }
+  // The grids are what washing these pans in turn leaves.
+  claim @racks.size == @order.size + 1 and @routes.size == @order.size
+  claim is_washed_in_turn(@order, @racks, @routes) and @rack == @racks[@order.size]
+  claim is_log_of(@log, @routes)
+
   // Both grids increase along rows and down columns, and they have the same shape.
   claim is_increasing(@rack) and is_increasing(@log)
   claim @log.size == @rack.size
@@ -21,6 +31,29 @@ pub type Kitchen {
   claim every minute: Int {
     copies(@log, minute) == (if 1 <= minute <= @order.size { 1 } else { 0 })
   }
+
+// Whether the racks start empty, and each follows from the one before by the dishwasher's rule.
+pub spec fn is_washed_in_turn(order: [Int], racks: [Shelves], routes: [Route]) -> Bool {
+  opaque
+
+  racks.size == order.size + 1
+    and routes.size == order.size
+    and racks[0].is_empty()
+    and every at, pan in order {
+      is_increasing(racks[at]) and follows_the_rule(racks[at], racks[at + 1], pan, routes[at])
+    }
+}
+
+// Whether each slot of a log has the minute whose route ended there.
+pub spec fn is_log_of(log: [List<Int>], routes: [Route]) -> Bool {
+  every shelf, row in log {
+    every place, minute in row {
+      1 <= minute <= routes.size
+        and routes[minute - 1].size == shelf + 1
+        and routes[minute - 1][shelf] == place
+    }
+  }
+}
 
 pub fn Kitchen.new() -> Kitchen {
   claim result.order.is_empty()
@@ -44,6 +77,9 @@ pub fn Kitchen.wash(edit self, pan: Int) -> Route {
   }
 
   route = put_away(edit @rack, pan)
+  proof one_more_minute(@order, @racks, @routes, pan, @rack, route)
+  @racks = proof_only(@racks + [@rack])
+  @routes = proof_only(@routes + [route])
   @order.push(pan)
   shelf = route.size - 1
   if shelf == @log.size { @log.push([@order.size]) } else { @log[shelf].push(@order.size) }
@@ -53,6 +89,8 @@ pub fn Kitchen.wash(edit self, pan: Int) -> Route {
 // The kitchen after a whole washing order, in which no size may appear twice.
 pub fn after(order: [Int]) -> Kitchen {
   claim result.order == order
+  claim is_washed_in_turn(order, result.racks, result.routes)
+  claim result.rack == result.racks[order.size] and is_log_of(result.log, result.routes)
 
   var kitchen = Kitchen()
   for pan in order {

@@ -1,6 +1,8 @@
 // Rows of numbers, and the one rule by which a pan is put away on them. Mathematicians call this
 // row insertion into a Young tableau.
 
+part proofs/shelves
+
 // The top shelf comes first. The rack holds pan sizes in this form, and the log holds minutes.
 pub type Shelves = List<List<Int>>
 

@@ -1,0 +1,87 @@
+// What follows from a kitchen's history.
+part of kitchen
+
+proof fn one_more_minute(
+  order: [Int],
+  racks: [Shelves],
+  routes: [Route],
+  pan: Int,
+  rack: Shelves,
+  route: Route,
+) {
+  require is_washed_in_turn(order, racks, routes) and racks.size == order.size + 1
+  require is_increasing(racks[order.size]) and follows_the_rule(racks[order.size], rack, pan, route)
+  claim is_washed_in_turn(order + [pan], racks + [rack], routes + [route])
+
+  unfold is_washed_in_turn(order, racks, routes)
+  unfold is_washed_in_turn(order + [pan], racks + [rack], routes + [route])
+}
+
+// The pan at position `at` of the order was put away by the rule, from one sorted rack to another.
+pub proof fn Kitchen.recall(self, at: Int) {
+  require 0 <= at < @order.size
+  claim follows_the_rule(@racks[at], @racks[at + 1], @order[at], @routes[at])
+  claim is_increasing(@racks[at]) and is_increasing(@racks[at + 1])
+
+  unfold is_washed_in_turn(@order, @racks, @routes)
+}
+
+pub proof fn Kitchen.starts_empty(self) {
+  claim @racks[0].is_empty()
+
+  unfold is_washed_in_turn(@order, @racks, @routes)
+}
+
+// Two shifts that start with the same pans go the same way for that long.
+pub proof fn same_start(a: Kitchen, b: Kitchen, minutes: Int) {
+  require 0 <= minutes <= min(a.order.size, b.order.size)
+  require every at in 0..minutes { a.order[at] == b.order[at] }
+  decreases minutes
+  claim a.racks[minutes] == b.racks[minutes]
+  claim every at in 0..minutes { a.routes[at] == b.routes[at] }
+
+  if minutes == 0 {
+    a.starts_empty()
+    b.starts_empty()
+  } else {
+    last = minutes - 1
+    same_start(a, b, last)
+    a.recall(last)
+    b.recall(last)
+    shelves.rule_decides(
+      a.racks[last],
+      a.order[last],
+      a.racks[minutes],
+      a.routes[last],
+      b.racks[minutes],
+      b.routes[last],
+    )
+  }
+}
+
+// Every minute is in the log, in the slot where its route ended.
+pub proof fn Kitchen.logs(self, minute: Int) {
+  require 1 <= minute <= @order.size
+
+  spec route = @routes[minute - 1]
+  claim route.size > 0 and 0 <= route[route.size - 1] < shelves.length(@log, route.size - 1)
+  claim @log[route.size - 1][route[route.size - 1]] == minute
+
+  prove copies(@log, minute) == 1
+  prove any row in @log { row.has(minute) }
+}
+
+// An order can leave only one rack and one log.
+pub proof fn order_decides(a: Kitchen, b: Kitchen) {
+  require a.order == b.order
+  claim a.rack == b.rack and a.log == b.log
+
+  same_start(a, b, a.order.size)
+  prove every shelf, row in a.log {
+    every place, minute in row { b.log[shelf][place] == minute }
+  } by {
+    b.logs(minute)
+  }
+
+  prove every shelf, row in a.log { b.log[shelf] == row }
+}
