@@ -65,6 +65,7 @@ pub fn Kitchen.new() -> Kitchen {
 pub fn Kitchen.wash(edit self, pan: Int) -> Route {
   require not @order.has(pan)
   claim @order == old @order + [pan] and follows_the_rule(old @rack, @rack, pan, result)
+  claim @racks == old @racks + [@rack] and @routes == old @routes + [result]
 
   // The new minute is written in the slot that has just filled, and no other minute moves.
   claim result.size > 0 and @log[result.size - 1][result[result.size - 1]] == @order.size

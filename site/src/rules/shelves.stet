@@ -41,6 +41,10 @@ pub spec fn length(shelves: [List<Int>], shelf: Int) -> Int {
   if 0 <= shelf < shelves.size { shelves[shelf].size } else { 0 }
 }
 
+pub spec fn holds(shelves: [List<Int>], slot: Slot, number: Int) -> Bool {
+  is_on(shelves, slot) and shelves[slot.shelf][slot.place] == number
+}
+
 // The pan that comes to a shelf: the new one at the top, and lower down the one that was bumped.
 spec fn arriving(before: [List<Int>], pan: Int, route: [Int], shelf: Int) -> Int {
   if shelf == 0 { pan } else { before[shelf - 1][route[shelf - 1]] }
@@ -138,7 +142,7 @@ pub fn put_away(edit rack: Shelves, pan: Int) -> Route {
   route
 }
 
-spec fn is_on(shelves: [List<Int>], slot: Slot) -> Bool {
+pub spec fn is_on(shelves: [List<Int>], slot: Slot) -> Bool {
   0 <= slot.place < length(shelves, slot.shelf)
 }
 

@@ -75,6 +75,11 @@ pub proof fn Kitchen.logs(self, minute: Int) {
 pub proof fn order_decides(a: Kitchen, b: Kitchen) {
   require a.order == b.order
   claim a.rack == b.rack and a.log == b.log
+  claim a.racks == b.racks and a.routes == b.routes
+
+  prove every minutes in 0..=a.order.size { a.racks[minutes] == b.racks[minutes] } by {
+    same_start(a, b, minutes)
+  }
 
   same_start(a, b, a.order.size)
   prove every shelf, row in a.log {
