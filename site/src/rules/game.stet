@@ -14,8 +14,11 @@ pub type Game {
     if @board.has(cell) and @puzzle.clues.at(cell) is some(clue) { @board.at(cell) == clue }
   }
 
+  // A note is kept once, so one toggle takes it away.
+  claim @notes.all_distinct(note => note)
+
 pub fn Game.new(take puzzle: Puzzle) -> Game {
-  claim result.board == puzzle.clues
+  claim result.puzzle == puzzle and result.board == puzzle.clues and result.notes.is_empty()
 
   Game { board: puzzle.clues, puzzle }
 }
@@ -24,6 +27,13 @@ pub fn Game.is_clue(self, cell: Cell) -> Bool { @puzzle.clues.at(cell) is not no
 
 // Whether a guess is on the board, and would disturb no clue.
 pub fn Game.accepts(self, guess: Guess) -> Bool {
+  // The right number is never refused, so a puzzle can always be finished.
+  claim if @board.has(guess.cell)
+      and not @is_clue(guess.cell)
+      and @puzzle.solution.at(guess.cell) == guess.number {
+    result
+  }
+
   @board.has(guess.cell)
     and 1 <= guess.number <= @board.pans()
     and not @is_clue(guess.cell)
@@ -32,10 +42,19 @@ pub fn Game.accepts(self, guess: Guess) -> Bool {
 
 // Writes a number in, which takes it from any other cell of that grid.
 pub fn Game.enter(edit self, guess: Guess) {
+  claim @puzzle == old @puzzle and @notes == old @notes
   claim if (old self).accepts(guess) {
     @board.at(guess.cell) == guess.number
   } else {
     self == old self
+  }
+
+  claim every other: Cell {
+    if (old self).accepts(guess) and @board.has(other) and other != guess.cell {
+      was = (old @board).at(other)
+      @board.at(other)
+        == (if other.grid == guess.cell.grid and was == guess.number { none } else { was })
+    }
   }
 
   if @accepts(guess) { @board.write(guess.cell, guess.number) }
@@ -43,12 +62,35 @@ pub fn Game.enter(edit self, guess: Guess) {
 
 // Clears a cell's number, or its pencil notes if it has no number.
 pub fn Game.erase(edit self, cell: Cell) {
+  claim @puzzle == old @puzzle
+  claim if @board.has(cell) and not @is_clue(cell) {
+    @board.at(cell) is none
+  } else {
+    self == old self
+  }
+
+  claim every other: Cell {
+    if @board.has(other) and other != cell { @board.at(other) == (old @board).at(other) }
+  }
+
+  claim if @board.has(cell) and (old @board).at(cell) is none {
+    @notes == (old @notes).filter(note => note.cell != cell)
+  } else {
+    @notes == old @notes
+  }
+
   if not @board.has(cell) or @is_clue(cell) { return }
   if @board.at(cell) is none { @notes.retain(note => note.cell != cell) }
   @board.write(cell, none)
 }
 
 pub fn Game.toggle_note(edit self, note: Guess) {
+  claim @puzzle == old @puzzle and @board == old @board
+  claim if @accepts(note) { @notes.has(note) != (old @notes).has(note) } else { self == old self }
+  claim every other: Guess {
+    other == note or @notes.has(other) == (old @notes).has(other)
+  }
+
   if not @accepts(note) { return }
   if @notes.find(note) is some(at) { @notes.remove(at) } else { @notes.push(note) }
 }

@@ -26,6 +26,8 @@ pub fn sheet_of(game: Game) -> Sheet {
 
 // Saved text may have been tampered with, so it's played back as moves, which a game can refuse.
 pub fn Sheet.played_on(self, take puzzle: Puzzle) -> Game {
+  claim result.puzzle == puzzle
+
   var game = Game(puzzle)
   for note in @notes { game.toggle_note(note) }
   for entry in @entries { game.enter(entry) }
