@@ -103,6 +103,10 @@ pub fn Board.find(self, grid: Grid, number: Int) -> Cell? {
 }
 
 pub fn Board.cells_of(self, grid: Grid) -> List<Cell> {
+  claim every cell: Cell { result.has(cell) == (cell.grid == grid and @has(cell)) } by {
+    prove if @has(cell) { result[cell.index] == Cell { grid, index: cell.index } }
+  }
+
   List.filled_by(@pans(), index => Cell { grid, index })
 }
 
@@ -112,6 +116,14 @@ pub fn Board.blanks(self) -> List<Cell> { @cells().filter(cell => @at(cell) is n
 
 // The numbers that a grid doesn't have yet, from the smallest up.
 pub fn Board.unused(self, grid: Grid) -> List<Int> {
+  claim every number: Int {
+    result.has(number) == (1 <= number <= @pans() and not @entries(grid).has(some(number)))
+  }
+
+  claim every later in 0..result.size {
+    every earlier in 0..later { result[earlier] < result[later] }
+  }
+
   List.filled_by(@pans(), at => at + 1).filter(number => not @entries(grid).has(some(number)))
 }
 

@@ -154,19 +154,34 @@ spec fn is_reading_order(slots: [Slot]) -> Bool {
   }
 }
 
+// Whether these are just the slots that are filled, in reading order.
+pub spec fn lists_slots_of(slots: [Slot], shelves: [List<Int>]) -> Bool {
+  slots.size == shelves.sum(row => row.size)
+    and is_reading_order(slots)
+    and (every slot in slots { is_on(shelves, slot) })
+    and every slot: Slot {
+      if is_on(shelves, slot) { slots.has(slot) }
+    }
+}
+
 // Every slot that's filled, in reading order.
 pub fn slots_of(shelves: Shelves) -> List<Slot> {
-  claim result.size == shelves.sum(row => row.size) and is_reading_order(result)
-  claim every slot in result { is_on(shelves, slot) }
+  claim lists_slots_of(result, shelves)
 
   var slots = List<Slot>()
   for shelf, row in shelves {
     invariant slots.size == shelves[..shelf].sum(it => it.size) and is_reading_order(slots)
     invariant every slot in slots { is_on(shelves, slot) and slot.shelf < shelf }
+    invariant every slot: Slot {
+      if is_on(shelves, slot) and slot.shelf < shelf { slots.has(slot) }
+    }
 
     for place in 0..row.size {
       invariant slots.size == shelves[..shelf].sum(it => it.size) + place
         and is_reading_order(slots)
+      invariant every slot: Slot {
+        if is_on(shelves, slot) and (slot.shelf, slot.place) < (shelf, place) { slots.has(slot) }
+      }
 
       slots.push(Slot { shelf, place })
     }

@@ -1,7 +1,11 @@
 // What a board allows before anyone thinks about bumping: each number is used once, and the rack
 // and the log both increase.
 import ./board { Board, Cell, Grid }
+import ./kitchen { Kitchen }
 import ./shelves { Slot }
+import ./truth { explains, is_impossible, left_in }
+
+part proofs/survey
 
 // The least and the most that something could be. It's empty if nothing fits.
 pub data Span { least: Int, most: Int }
@@ -17,31 +21,69 @@ pub fn comes_before(first: Slot, second: Slot) -> Bool {
 
 // A board, with the span of each of its cells.
 pub type Survey { pub readonly board: Board, spans: List<List<Span>> }
+  claim @spans.size == 3 and every grid: Grid { are_sound(@spans[Int(grid)], @board, grid) }
+
+// Whether each cell's span has the number that belongs there, whichever shift it was.
+spec fn are_sound(spans: [Span], board: Board, grid: Grid) -> Bool {
+  spans.size == board.pans() and every shift: Kitchen {
+    if explains(shift, board) {
+      every index, span in spans { span.has(left_in(shift, board.slots, Cell { grid, index })) }
+    }
+  }
+}
 
 pub fn Survey.new(take board: Board) -> Survey {
+  claim result.board == board
+
   spans = Grid.all.map(grid => spans_of(board, grid))
   Survey { board, spans }
 }
 
-pub fn Survey.span(self, cell: Cell) -> Span { @spans[Int(cell.grid)][cell.index] }
+pub fn Survey.span(self, cell: Cell) -> Span {
+  claim every shift: Kitchen {
+    if explains(shift, @board) { result.has(left_in(shift, @board.slots, cell)) }
+  }
+
+  @spans[Int(cell.grid)][cell.index]
+}
 
 // Whether a cell holds a number, or is blank and has room for it.
 pub fn Survey.allows(self, cell: Cell, number: Int) -> Bool {
+  claim every shift: Kitchen {
+    if explains(shift, @board) and left_in(shift, @board.slots, cell) == number { result }
+  } by {
+    if @board.at(cell) is none { truth.is_unused(shift, @board, cell) }
+  }
+
   if @board.at(cell) is some(held) { return held == number }
   @span(cell).has(number) and @board.find(cell.grid, number) is none
 }
 
 // The cells of a grid that allow a number.
 pub fn Survey.homes(self, grid: Grid, number: Int) -> List<Cell> {
+  claim every cell in result {
+    cell.grid == grid and @board.has(cell) and @allows(cell, number)
+  }
+
+  claim every shift: Kitchen {
+    if explains(shift, @board) and 1 <= number <= @board.pans() {
+      result.has(truth.home(shift, @board.slots, grid, number))
+    }
+  }
+
   @board.cells_of(grid).filter(cell => @allows(cell, number))
 }
 
 // A blank cell in which no number fits.
 pub fn Survey.dead_end(self, grid: Grid) -> Cell? {
+  claim if result is not none { is_impossible(@board) }
+
   Cell { grid, index: try @spans[Int(grid)].find_where(span => span.is_empty()) }
 }
 
 fn spans_of(board: Board, grid: Grid) -> List<Span> {
+  claim are_sound(result, board, grid)
+
   entries = board.entries(grid)
   unused = board.unused(grid)
   var spans = List.filled_by(entries.size, index => match entries[index] {
@@ -49,23 +91,52 @@ fn spans_of(board: Board, grid: Grid) -> List<Span> {
     none => Span { least: unused[0], most: unused[unused.size - 1] }
   })
 
+  prove are_sound(spans, board, grid)
+
   if grid != :order {
-    raise_floors(edit spans, board.slots, entries, unused)
-    lower_ceilings(edit spans, board.slots, entries, unused)
+    raise_floors(edit spans, board, grid, unused)
+    lower_ceilings(edit spans, board, grid, unused)
   }
 
   spans
 }
 
 // A blank has to beat every slot before it, and to leave a smaller number for each blank there.
-fn raise_floors(edit spans: [Span], slots: [Slot], entries: [Int?], unused: [Int]) {
+fn raise_floors(edit spans: [Span], board: Board, grid: Grid, unused: [Int]) {
+  proved require grid != :order
+    and are_unused(unused, board, grid)
+    and are_sound(spans, board, grid)
+  claim are_sound(spans, board, grid)
+
+  slots = board.slots
+  entries = board.entries(grid)
   for index, slot in slots {
+    invariant are_sound(spans, board, grid)
+
     if entries[index] is not none { continue }
     var floor = 0, blanks = 0
+    spec var counted = List<Int>()
     for other in 0..index {
+      invariant counted.size == blanks and are_blanks(counted, board, grid, other)
+      invariant every at in counted { comes_before(slots[at], slot) }
+      invariant every shift: Kitchen {
+        if explains(shift, board) { floor < left_in(shift, slots, Cell { grid, index }) }
+      }
+
       if not comes_before(slots[other], slot) { continue }
       floor = max(floor, spans[other].least)
-      if entries[other] is none { blanks += 1 }
+      if entries[other] is none {
+        blanks += 1
+        spec counted = counted + [other]
+      }
+    }
+
+    prove every shift: Kitchen {
+      if explains(shift, board) {
+        blanks < unused.size and unused[blanks..].has(left_in(shift, slots, Cell { grid, index }))
+      }
+    } by {
+      leaves_smaller(shift, board, Cell { grid, index }, unused, counted)
     }
 
     spans[index].least = unused[blanks..].first_where(number => number > floor) else slots.size + 1
@@ -73,14 +144,42 @@ fn raise_floors(edit spans: [Span], slots: [Slot], entries: [Int?], unused: [Int
 }
 
 // This mirrors `raise_floors`, from the far corners inward.
-fn lower_ceilings(edit spans: [Span], slots: [Slot], entries: [Int?], unused: [Int]) {
+fn lower_ceilings(edit spans: [Span], board: Board, grid: Grid, unused: [Int]) {
+  proved require grid != :order
+    and are_unused(unused, board, grid)
+    and are_sound(spans, board, grid)
+  claim are_sound(spans, board, grid)
+
+  slots = board.slots
+  entries = board.entries(grid)
   for index, slot in reverse slots {
+    invariant are_sound(spans, board, grid)
+
     if entries[index] is not none { continue }
     var ceiling = slots.size + 1, blanks = 0
+    spec var counted = List<Int>()
     for other in index + 1..slots.size {
+      invariant counted.size == blanks and are_blanks(counted, board, grid, other)
+      invariant every at in counted { comes_before(slot, slots[at]) }
+      invariant every shift: Kitchen {
+        if explains(shift, board) { left_in(shift, slots, Cell { grid, index }) < ceiling }
+      }
+
       if not comes_before(slot, slots[other]) { continue }
       ceiling = min(ceiling, spans[other].most)
-      if entries[other] is none { blanks += 1 }
+      if entries[other] is none {
+        blanks += 1
+        spec counted = counted + [other]
+      }
+    }
+
+    prove every shift: Kitchen {
+      if explains(shift, board) {
+        blanks < unused.size
+          and unused[..unused.size - blanks].has(left_in(shift, slots, Cell { grid, index }))
+      }
+    } by {
+      leaves_larger(shift, board, Cell { grid, index }, unused, counted)
     }
 
     spans[index].most = unused[..unused.size - blanks].last_where(number => number < ceiling) else 0

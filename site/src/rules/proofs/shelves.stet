@@ -23,3 +23,19 @@ pub proof fn rule_decides(
   prove route == other_route
   prove every shelf in 0..after.size { after[shelf] == other_after[shelf] }
 }
+
+pub proof fn has_one_slot(shelves: Shelves, a: Slot, b: Slot, number: Int) {
+  require holds(shelves, a, number) and holds(shelves, b, number) and copies(shelves, number) <= 1
+  claim a == b
+}
+
+// A slot holds more than any other that's neither lower nor further right.
+pub proof fn grows(shelves: Shelves, first: Slot, second: Slot) {
+  require is_increasing(shelves) and is_on(shelves, first) and is_on(shelves, second)
+  require first != second and first.shelf <= second.shelf and first.place <= second.place
+  decreases second.shelf
+  claim shelves[first.shelf][first.place] < shelves[second.shelf][second.place]
+
+  above = Slot { shelf: second.shelf - 1, place: second.place }
+  if first.shelf < second.shelf and above != first { grows(shelves, first, above) }
+}

@@ -1,0 +1,114 @@
+// What's true of the numbers that any shift leaves.
+part of truth
+
+pub proof fn has_shape(shift: Kitchen, slots: List<Slot>) {
+  require fills(shift, slots)
+  claim shift.order.size == slots.size and lists_slots_of(slots, shift.rack)
+  claim every slot in slots { is_on(shift.rack, slot) and is_on(shift.log, slot) }
+
+  unfold fills(shift, slots)
+}
+
+pub proof fn reads(shift: Kitchen, slots: List<Slot>, cell: Cell) {
+  require fills(shift, slots) and 0 <= cell.index < slots.size
+
+  spec number = left_in(shift, slots, cell)
+  claim shift.order.size == slots.size
+  claim match cell.grid {
+    :rack => shelves.holds(shift.rack, slots[cell.index], number)
+    :log => shelves.holds(shift.log, slots[cell.index], number)
+    :order => shift.order[cell.index] == number
+  }
+
+  has_shape(shift, slots)
+  unfold left_in(shift, slots, cell)
+}
+
+pub proof fn is_in_range(shift: Kitchen, slots: List<Slot>, cell: Cell) {
+  require fills(shift, slots) and 0 <= cell.index < slots.size
+
+  about fills(shift, slots), left_in(shift, slots, cell)
+  claim 1 <= left_in(shift, slots, cell) <= slots.size
+
+  reads(shift, slots, cell)
+  unfold fills(shift, slots)
+  number = left_in(shift, slots, cell)
+  if cell.grid == :rack { prove copies(shift.rack, number) > 0 }
+  if cell.grid == :log { prove copies(shift.log, number) > 0 }
+}
+
+// No grid has a number twice.
+pub proof fn is_once(shift: Kitchen, slots: List<Slot>, a: Cell, b: Cell) {
+  require fills(shift, slots) and 0 <= a.index < slots.size and 0 <= b.index < slots.size
+  claim if a.grid == b.grid and left_in(shift, slots, a) == left_in(shift, slots, b) { a == b }
+
+  if a.grid != b.grid or left_in(shift, slots, a) != left_in(shift, slots, b) { return }
+  has_shape(shift, slots)
+  reads(shift, slots, a)
+  reads(shift, slots, b)
+  if a.grid == :rack {
+    shelves.has_one_slot(shift.rack, slots[a.index], slots[b.index], left_in(shift, slots, a))
+  }
+
+  if a.grid == :log {
+    shelves.has_one_slot(shift.log, slots[a.index], slots[b.index], left_in(shift, slots, a))
+  }
+}
+
+// Every grid has every number. This is the cell that has one.
+pub spec fn home(shift: Kitchen, slots: List<Slot>, grid: Grid, number: Int) -> Cell {
+  opaque
+
+  require fills(shift, slots) and 1 <= number <= slots.size
+  claim result.grid == grid and 0 <= result.index < slots.size
+  claim left_in(shift, slots, result) == number
+
+  cells = range_list(0, slots.size).map(index => Cell { grid, index })
+  prove every cell in cells { 1 <= left_in(shift, slots, cell) <= slots.size } by {
+    is_in_range(shift, slots, cell)
+  }
+
+  prove every a in cells {
+    every b in cells {
+      if left_in(shift, slots, a) == left_in(shift, slots, b) { a == b }
+    }
+  } by {
+    is_once(shift, slots, a, b)
+  }
+
+  proof pigeonhole_in_range(cells, cell => left_in(shift, slots, cell), 1, slots.size + 1)
+  cells.first_where(cell => left_in(shift, slots, cell) == number) else never
+}
+
+// The rack and the log both increase.
+pub proof fn increases(shift: Kitchen, slots: List<Slot>, a: Cell, b: Cell) {
+  require fills(shift, slots) and 0 <= a.index < slots.size and 0 <= b.index < slots.size
+  require a.grid == b.grid and a.grid != :order and comes_before(slots[a.index], slots[b.index])
+
+  about fills(shift, slots), left_in(shift, slots, a), left_in(shift, slots, b)
+  claim left_in(shift, slots, a) < left_in(shift, slots, b)
+
+  reads(shift, slots, a)
+  reads(shift, slots, b)
+  shelves.grows(
+    if a.grid == :rack { shift.rack } else { shift.log },
+    slots[a.index],
+    slots[b.index],
+  )
+}
+
+// What belongs in a blank is a number that its grid doesn't have yet.
+pub proof fn is_unused(shift: Kitchen, board: Board, cell: Cell) {
+  require explains(shift, board) and board.has(cell) and board.at(cell) is none
+
+  about explains(shift, board), left_in(shift, board.slots, cell)
+  spec number = left_in(shift, board.slots, cell)
+  claim 1 <= number <= board.pans() and not board.entries(cell.grid).has(some(number))
+
+  is_in_range(shift, board.slots, cell)
+  if board.entries(cell.grid).find(some(number)) is some(index) {
+    other = Cell { grid: cell.grid, index }
+    prove board.at(other) == number
+    is_once(shift, board.slots, cell, other)
+  }
+}
