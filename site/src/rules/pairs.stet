@@ -3,7 +3,12 @@
 // - Minute 5 fills a lower shelf than minute 4 exactly when its pan is the smaller of the two.
 // - Pan 5 ends on a lower shelf than pan 4 exactly when it's washed the earlier of the two.
 import ./board { Cell, Grid }
+import ./kitchen { Kitchen }
+import ./shelves { Slot }
 import ./survey { Span, Survey }
+import ./truth { explains, fills, home, is_impossible, left_in }
+
+part proofs/pairs
 
 pub table Kind | grid: Grid {
   minutes      | :log
@@ -19,6 +24,8 @@ pub data Breach { pair: Pair, must_be_lower: Bool }
 
 // Looks at the pairs that a number belongs to, once it's written in a cell.
 pub fn breach_near(survey: Survey, cell: Cell, number: Int) -> Breach? {
+  claim if result is not none { is_impossible(survey.board) }
+
   pairs = match cell.grid {
     :rack => around(:sizes, number)
     :log => around(:minutes, number)
@@ -39,6 +46,13 @@ fn around(kind: Kind, number: Int) -> List<Pair> {
 }
 
 fn breach(survey: Survey, pair: Pair) -> Breach? {
+  proved require 1 <= pair.first < survey.board.pans()
+  claim every shift: Kitchen {
+    if explains(shift, survey.board) { result is none }
+  } by {
+    shortcut_holds(shift, survey.board.slots, pair)
+  }
+
   must_be_lower = try is_falling(survey, pair)
   first = try shelves_for(survey, pair.kind.grid, pair.first)
   second = try shelves_for(survey, pair.kind.grid, pair.first + 1)
@@ -48,6 +62,8 @@ fn breach(survey: Survey, pair: Pair) -> Breach? {
 
 // Whether the order pairs the second with a smaller number than the first, if that can be told.
 fn is_falling(survey: Survey, pair: Pair) -> Bool? {
+  proved require 1 <= pair.first < survey.board.pans()
+
   first = try partner(survey, pair.kind, pair.first)
   second = try partner(survey, pair.kind, pair.first + 1)
   if second.most <= first.least { return true }
@@ -57,6 +73,13 @@ fn is_falling(survey: Survey, pair: Pair) -> Bool? {
 
 // The pan that's washed in a minute, or the minute in which a pan is washed.
 fn partner(survey: Survey, kind: Kind, number: Int) -> Span? {
+  proved require 1 <= number <= survey.board.pans()
+  claim every shift: Kitchen {
+    if explains(shift, survey.board) and result is some(span) {
+      span.has(true_partner(shift, survey.board.slots, kind, number))
+    }
+  }
+
   match kind {
     :minutes => survey.span(Cell { grid: :order, index: number - 1 })
     :sizes => span_of(survey.homes(:order, number).map(cell => cell.index + 1))
@@ -64,6 +87,13 @@ fn partner(survey: Survey, kind: Kind, number: Int) -> Span? {
 }
 
 fn shelves_for(survey: Survey, grid: Grid, number: Int) -> Span? {
+  proved require 1 <= number <= survey.board.pans()
+  claim every shift: Kitchen {
+    if explains(shift, survey.board) and result is some(span) {
+      span.has(true_shelf(shift, survey.board.slots, grid, number))
+    }
+  }
+
   span_of(survey.homes(grid, number).map(cell => survey.board.slots[cell.index].shelf))
 }
 

@@ -90,3 +90,46 @@ pub proof fn order_decides(a: Kitchen, b: Kitchen) {
 
   prove every shelf, row in a.log { b.log[shelf] == row }
 }
+
+// A rack has only the pans that have been washed by then.
+proof fn Kitchen.has_only_washed(self, minutes: Int, pan: Int) {
+  require 0 <= minutes <= @order.size and not @order[..minutes].has(pan)
+  decreases minutes
+  claim shelves.lacks(@racks[minutes], pan)
+
+  if minutes == 0 {
+    @starts_empty()
+  } else {
+    at = minutes - 1
+    @has_only_washed(at, pan)
+    @recall(at)
+    shelves.adds_no_other(@racks[at], @racks[minutes], @order[at], @routes[at], pan)
+  }
+}
+
+// The next size up is on a lower shelf just if it was washed earlier.
+pub proof fn Kitchen.orders_sizes(self, smaller_at: Int, larger_at: Int, minutes: Int) {
+  require 0 <= smaller_at < @order.size and 0 <= larger_at < @order.size
+  require @order[larger_at] == @order[smaller_at] + 1 and 0 <= minutes <= @order.size
+  decreases minutes
+  claim shelves.has_next_size(@racks[minutes], @order[smaller_at], larger_at < smaller_at)
+
+  size = @order[smaller_at]
+  if minutes <= max(smaller_at, larger_at) {
+    @has_only_washed(minutes, @order[max(smaller_at, larger_at)])
+    return
+  }
+
+  at = minutes - 1
+  @orders_sizes(smaller_at, larger_at, at)
+  @recall(at)
+  @has_only_washed(at, @order[at])
+  shelves.next_size(
+    @racks[at],
+    @racks[minutes],
+    @order[at],
+    @routes[at],
+    size,
+    larger_at < smaller_at,
+  )
+}

@@ -39,3 +39,139 @@ pub proof fn grows(shelves: Shelves, first: Slot, second: Slot) {
   above = Slot { shelf: second.shelf - 1, place: second.place }
   if first.shelf < second.shelf and above != first { grows(shelves, first, above) }
 }
+
+// The row bumping lemma. Of two pans in a row, the second ends on a lower shelf just if it's
+// smaller.
+pub proof fn next_pan(
+  start: Shelves,
+  first: Int,
+  first_route: Route,
+  middle: Shelves,
+  second: Int,
+  second_route: Route,
+  end: Shelves,
+) {
+  require is_increasing(start) and is_increasing(middle) and first != second
+  require follows_the_rule(start, middle, first, first_route)
+  require follows_the_rule(middle, end, second, second_route)
+  claim (second_route.size > first_route.size) == (second < first)
+
+  if first < second {
+    prove every shelf in 0..second_route.size {
+      shelf < first_route.size
+        and arriving(start, first, first_route, shelf)
+          < arriving(middle, second, second_route, shelf)
+        and first_route[shelf] < second_route[shelf]
+    }
+  } else {
+    prove every shelf in 0..first_route.size {
+      shelf < second_route.size - 1
+        and arriving(middle, second, second_route, shelf)
+          < arriving(start, first, first_route, shelf)
+        and second_route[shelf] <= first_route[shelf]
+    }
+  }
+}
+
+pub spec fn is_on_shelf(rack: Shelves, shelf: Int, size: Int) -> Bool {
+  0 <= shelf < rack.size and rack[shelf].has(size)
+}
+
+pub spec fn lacks(rack: Shelves, size: Int) -> Bool {
+  every shelf in 0..rack.size { not is_on_shelf(rack, shelf, size) }
+}
+
+// Whether `is_lower` says if the next size up is on a lower shelf, supposing that both are there.
+pub spec fn has_next_size(rack: Shelves, size: Int, is_lower: Bool) -> Bool {
+  every a in 0..rack.size {
+    every b in 0..rack.size {
+      if is_on_shelf(rack, a, size) and is_on_shelf(rack, b, size + 1) { (b > a) == is_lower }
+    }
+  }
+}
+
+// A pan on a shelf has either just arrived along the route, or was there and wasn't bumped.
+proof fn came_from(before: Shelves, after: Shelves, pan: Int, route: Route, shelf: Int, size: Int) {
+  require is_increasing(before)
+    and follows_the_rule(before, after, pan, route)
+    and is_on_shelf(after, shelf, size)
+  claim if shelf < route.size and size == arriving(before, pan, route, shelf) {
+    if shelf == 0 { size == pan } else { is_on_shelf(before, shelf - 1, size) }
+  } else {
+    is_on_shelf(before, shelf, size)
+      and (shelf + 1 >= route.size or size != arriving(before, pan, route, shelf + 1))
+  }
+}
+
+pub proof fn adds_no_other(before: Shelves, after: Shelves, pan: Int, route: Route, other: Int) {
+  require is_increasing(before)
+    and follows_the_rule(before, after, pan, route)
+    and lacks(before, other)
+    and other != pan
+  claim lacks(after, other)
+
+  prove every shelf in 0..after.size { not is_on_shelf(after, shelf, other) } by {
+    came_from(before, after, pan, route, shelf, other)
+  }
+}
+
+// Each pan on a route is larger than those above it.
+proof fn bumped_grow(
+  before: Shelves,
+  after: Shelves,
+  pan: Int,
+  route: Route,
+  upper: Int,
+  lower: Int,
+) {
+  require follows_the_rule(before, after, pan, route) and 0 <= upper and lower < route.size
+  decreases max(lower, 0)
+  claim if upper < lower {
+    arriving(before, pan, route, upper) < arriving(before, pan, route, lower)
+  }
+
+  if upper < lower { bumped_grow(before, after, pan, route, upper, lower - 1) }
+}
+
+// The later of two consecutive sizes to arrive settles whether the larger is lower, for good.
+pub proof fn next_size(
+  before: Shelves,
+  after: Shelves,
+  pan: Int,
+  route: Route,
+  size: Int,
+  is_lower: Bool,
+) {
+  require is_increasing(before)
+    and follows_the_rule(before, after, pan, route)
+    and lacks(before, pan)
+  require if pan == size {
+    is_lower
+  } else if pan == size + 1 {
+    not is_lower
+  } else {
+    has_next_size(before, size, is_lower)
+  }
+
+  claim has_next_size(after, size, is_lower)
+
+  prove every a in 0..after.size {
+    every b in 0..after.size {
+      if is_on_shelf(after, a, size) and is_on_shelf(after, b, size + 1) { (b > a) == is_lower }
+    }
+  } by {
+    came_from(before, after, pan, route, a, size)
+    came_from(before, after, pan, route, b, size + 1)
+    has_smaller_moved = a < route.size and size == arriving(before, pan, route, a)
+    has_larger_moved = b < route.size and size + 1 == arriving(before, pan, route, b)
+    if has_smaller_moved and has_larger_moved {
+      bumped_grow(before, after, pan, route, b, a)
+    } else if has_smaller_moved {
+      // It would have bumped the larger one.
+      prove b != a
+    } else if has_larger_moved {
+      // Whatever bumped it would have bumped the smaller one first.
+      prove a != b - 1
+    }
+  }
+}
