@@ -97,6 +97,11 @@ pub fn Board.has(self, cell: Cell) -> Bool { 0 <= cell.index < @pans() }
 
 pub fn Board.at(self, cell: Cell) -> Int? { @entries(cell.grid)[cell.index] }
 
+// Whether a cell is blank, and its grid doesn't have this number yet.
+pub spec fn Board.is_open(self, cell: Cell, number: Int) -> Bool {
+  @has(cell) and @at(cell) is none and not @entries(cell.grid).has(some(number))
+}
+
 // The cell of a grid that holds a number.
 pub fn Board.find(self, grid: Grid, number: Int) -> Cell? {
   Cell { grid, index: try @entries(grid).find(some(number)) }

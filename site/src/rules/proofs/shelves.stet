@@ -175,3 +175,55 @@ pub proof fn next_size(
     }
   }
 }
+
+// In reading order, a slot follows the one on its left, or else the last on the shelf above.
+pub proof fn reads_on(slots: List<Slot>, shelves: Shelves, at: Int) {
+  require is_increasing(shelves) and lists_slots_of(slots, shelves) and 0 <= at < slots.size
+
+  spec slot = slots[at]
+  claim (at == 0) == (slot.shelf == 0 and slot.place == 0)
+  claim if slot.place > 0 {
+    slots[at - 1] == Slot { ..slot, place: slot.place - 1 }
+  } else if slot.shelf > 0 {
+    slots[at - 1].shelf == slot.shelf - 1
+      and slots[at - 1].place == shelves[slot.shelf - 1].size - 1
+  } else {
+    true
+  }
+
+  prove is_on(shelves, slot)
+  if slot.place > 0 {
+    prove slots.has(Slot { ..slot, place: slot.place - 1 })
+  } else if slot.shelf > 0 {
+    prove slots.has(Slot { shelf: slot.shelf - 1, place: shelves[slot.shelf - 1].size - 1 })
+  }
+}
+
+pub proof fn counts_joined(shelves: Shelves) {
+  decreases shelves.size
+  claim shelves.flat_map(row => row).size == shelves.sum(row => row.size)
+
+  if shelves.size > 0 { counts_joined(shelves[..shelves.size - 1]) }
+}
+
+// Joining the shelves end to end puts their numbers in reading order.
+pub proof fn flattens(slots: List<Slot>, shelves: Shelves, at: Int) {
+  require is_increasing(shelves) and lists_slots_of(slots, shelves) and 0 <= at < slots.size
+
+  spec joined = shelves.flat_map(row => row)
+  claim at < joined.size and holds(shelves, slots[at], joined[at])
+
+  prove every index in 0..slots.size {
+    index == shelves[..slots[index].shelf].sum(row => row.size) + slots[index].place
+  } by {
+    reads_on(slots, shelves, index)
+  }
+
+  shelf = slots[at].shelf
+  prove shelves == shelves[..shelf] + [shelves[shelf]] + shelves[shelf + 1..]
+  prove joined
+    == shelves[..shelf].flat_map(row => row)
+      + shelves[shelf]
+      + shelves[shelf + 1..].flat_map(row => row)
+  counts_joined(shelves[..shelf])
+}
