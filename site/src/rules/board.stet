@@ -1,6 +1,6 @@
 // The three linked grids as a player sees them, with any number of cells still blank.
 import ./kitchen { Kitchen }
-import ./shelves { Shelves, Slot, read_slots, slots_of }
+import ./shelves { Shelves, Slot, has_no_gaps, holds, read_slots, slots_of }
 
 pub type Grid = rack | log | order
 
@@ -19,6 +19,7 @@ pub type Board {
 }
   // No grid ever has a number twice, or one that's out of range.
   claim is_tidy(@rack, @slots.size) and is_tidy(@log, @slots.size) and is_tidy(@order, @slots.size)
+  claim has_no_gaps(@slots)
 
 pub spec fn is_tidy(entries: [Int?], pans: Int) -> Bool {
   entries.size == pans and every at, entry in entries {
@@ -62,6 +63,7 @@ pub fn finished(order: [Int]) -> Board {
 
   ending = kitchen.after(order)
   slots = slots_of(ending.rack)
+  prove has_no_gaps(slots) by { shelves.leaves_no_gaps(slots, ending.rack) }
   Board {
     slots,
     rack: read_slots(ending.rack, slots),
@@ -156,10 +158,29 @@ pub fn Board.opening(self) -> List<Int> {
   pans
 }
 
+// Whether each of the slots has its own index on these shelves, and there's nothing else there.
+pub spec fn numbers_slots(shelves: Shelves, slots: [Slot]) -> Bool {
+  (every index, slot in slots { holds(shelves, slot, index) }) and every shelf, row in shelves {
+    every place, index in row {
+      0 <= index < slots.size and (slots[index].shelf, slots[index].place) == (shelf, place)
+    }
+  }
+}
+
 // The indexes of the slots, a shelf at a time.
 pub fn Board.shelves(self) -> Shelves {
+  claim numbers_slots(result, @slots)
+
   var shelves = Shelves()
   for index, slot in @slots {
+    invariant numbers_slots(shelves, @slots[..index])
+    invariant if index == 0 {
+      shelves.is_empty()
+    } else {
+      shelves.size == @slots[index - 1].shelf + 1
+        and shelves[shelves.size - 1].size == @slots[index - 1].place + 1
+    }
+
     if slot.place == 0 { shelves.push([]) }
     shelves[slot.shelf].push(index)
   }

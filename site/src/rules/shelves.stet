@@ -154,6 +154,24 @@ spec fn is_reading_order(slots: [Slot]) -> Bool {
   }
 }
 
+// Whether slots start at the top left, and each is right of the last or begins the next shelf.
+pub spec fn has_no_gaps(slots: [Slot]) -> Bool {
+  every at in 0..slots.size { follows_on(slots, at) }
+}
+
+spec fn follows_on(slots: [Slot], at: Int) -> Bool {
+  require 0 <= at < slots.size
+
+  Slot { shelf, place } = slots[at]
+  if at == 0 { return shelf == 0 and place == 0 }
+  previous = slots[at - 1]
+  if place == 0 {
+    shelf == previous.shelf + 1
+  } else {
+    shelf == previous.shelf and place == previous.place + 1
+  }
+}
+
 // Whether these are just the slots that are filled, in reading order.
 pub spec fn lists_slots_of(slots: [Slot], shelves: [List<Int>]) -> Bool {
   slots.size == shelves.sum(row => row.size)

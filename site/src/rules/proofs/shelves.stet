@@ -177,7 +177,7 @@ pub proof fn next_size(
 }
 
 // In reading order, a slot follows the one on its left, or else the last on the shelf above.
-pub proof fn reads_on(slots: List<Slot>, shelves: Shelves, at: Int) {
+proof fn reads_on(slots: List<Slot>, shelves: Shelves, at: Int) {
   require is_increasing(shelves) and lists_slots_of(slots, shelves) and 0 <= at < slots.size
 
   spec slot = slots[at]
@@ -197,6 +197,13 @@ pub proof fn reads_on(slots: List<Slot>, shelves: Shelves, at: Int) {
   } else if slot.shelf > 0 {
     prove slots.has(Slot { shelf: slot.shelf - 1, place: shelves[slot.shelf - 1].size - 1 })
   }
+}
+
+pub proof fn leaves_no_gaps(slots: List<Slot>, shelves: Shelves) {
+  require is_increasing(shelves) and lists_slots_of(slots, shelves)
+  claim has_no_gaps(slots)
+
+  prove every at in 0..slots.size { follows_on(slots, at) } by { reads_on(slots, shelves, at) }
 }
 
 pub proof fn counts_joined(shelves: Shelves) {
@@ -226,4 +233,39 @@ pub proof fn flattens(slots: List<Slot>, shelves: Shelves, at: Int) {
       + shelves[shelf]
       + shelves[shelf + 1..].flat_map(row => row)
   counts_joined(shelves[..shelf])
+}
+
+// A bumped pan never moves right. On the shelf that it left, it belongs just after the pan that
+// took its place.
+pub proof fn was_bumped(before: Shelves, after: Shelves, pan: Int, route: Route, shelf: Int) {
+  require is_increasing(before)
+    and follows_the_rule(before, after, pan, route)
+    and 0 < shelf < route.size
+
+  spec (from, place, above) = (route[shelf - 1], route[shelf], after[shelf - 1])
+  claim 0 <= place <= from < above.size and place < after[shelf].size
+  claim every at, other in above {
+    if at <= from { other < after[shelf][place] } else { other > after[shelf][place] }
+  }
+
+  prove after[shelf][place] == before[shelf - 1][from]
+  prove if from < length(before, shelf) { before[shelf][from] > before[shelf - 1][from] }
+}
+
+// The slot that a route fills is the last on its shelf, and no other slot is new.
+pub proof fn ends_last(before: Shelves, after: Shelves, pan: Int, route: Route) {
+  require follows_the_rule(before, after, pan, route)
+  claim every shelf in 0..after.size {
+    after[shelf].size == length(before, shelf) + Int(shelf == route.size - 1)
+  }
+
+  claim every shelf, place in route { 0 <= place < after[shelf].size }
+  claim after[0][route[0]] == pan
+  claim every shelf in 1..route.size {
+    after[shelf][route[shelf]] == before[shelf - 1][route[shelf - 1]]
+  }
+
+  claim every shelf, row in before {
+    every place, size in row { route.get(shelf) == place or after[shelf][place] == size }
+  }
 }
