@@ -1,11 +1,13 @@
 // The hint engine. It finds the easiest cell that a board forces, and says why. It never sees the
 // solution.
 import ./board { Board, Cell, Grid, Guess }
+import ./kitchen { Kitchen }
 import ./pairs
 import ./replay
 import ./rewind { Turn }
 import ./shelves { Route }
 import ./survey { Survey }
+import ./truth { explains, forces, left_in }
 
 // How hard the engine may think. `trials` is how many wrong guesses one step may have to rule out.
 pub data Skill { trials: Int, knows_pairs: Bool }
@@ -39,7 +41,24 @@ pub fn Step.trials(self) -> List<Trial> {
 // A question, and the answers that sorting allows. Exactly one of them is true.
 data Choice { question: Question, answers: List<Guess> }
 
+// A step fills a blank with a number that its grid lacks, and that no shift could have otherwise.
+pub spec fn is_sound(step: Step, board: Board) -> Bool {
+  board.is_open(step.cell, step.number) and forces(board, step.cell, step.number)
+}
+
+// Whether a choice is about blanks, and has a true answer whichever shift it was.
+spec fn is_fair(choice: Choice, board: Board) -> Bool {
+  (every guess in choice.answers { board.is_open(guess.cell, guess.number) })
+    and every shift: Kitchen {
+      if explains(shift, board) {
+        any guess in choice.answers { left_in(shift, board.slots, guess.cell) == guess.number }
+      }
+    }
+}
+
 pub fn next_step(board: Board, skill: Skill) -> Step? {
+  claim if result is some(step) { is_sound(step, board) }
+
   survey = Survey(board)
   if choices_on(survey, 1).first() is some(choice) and choice.answers is [only] {
     return Step { cell: only.cell, number: only.number, reason: :only_answer(choice.question, []) }
@@ -75,20 +94,40 @@ pub fn recovered(board: Board, skill: Skill) -> Board {
 // The choices that have at most `most` answers, with the narrowest first. Making a puzzle asks for
 // these thousands of times, so the others aren't even listed.
 fn choices_on(survey: Survey, most: Int) -> List<Choice> {
+  claim every choice in result { is_fair(choice, survey.board) }
+
   var choices = List<Choice>()
   for grid in Grid.all {
+    invariant every choice in choices { is_fair(choice, survey.board) }
+
     blanks = survey.board.cells_of(grid).filter(cell => survey.board.at(cell) is none)
     unused = survey.board.unused(grid)
     for cell in blanks {
+      invariant every choice in choices { is_fair(choice, survey.board) }
+
       span = survey.span(cell)
       if unused.count(number => span.has(number)) > most { continue }
       answers = unused.filter(number => span.has(number)).map(number => Guess { cell, number })
+      prove every shift: Kitchen {
+        if explains(shift, survey.board) {
+          answers.has(Guess { cell, number: left_in(shift, survey.board.slots, cell) })
+        }
+      }
+
       choices.push(Choice { question: :which_number, answers })
     }
 
     for number in unused {
+      invariant every choice in choices { is_fair(choice, survey.board) }
+
       if blanks.count(cell => survey.span(cell).has(number)) > most { continue }
       answers = survey.homes(grid, number).map(cell => Guess { cell, number })
+      prove every shift: Kitchen {
+        if explains(shift, survey.board) {
+          answers.has(Guess { cell: truth.home(shift, survey.board.slots, grid, number), number })
+        }
+      }
+
       choices.push(Choice { question: :which_cell, answers })
     }
   }
@@ -98,6 +137,8 @@ fn choices_on(survey: Survey, most: Int) -> List<Choice> {
 
 // Undoing a minute ties a slot of the rack to a minute of the order, so either fills the other.
 fn by_rewinding(survey: Survey) -> Step? {
+  claim if result is some(step) { is_sound(step, survey.board) }
+
   turn = try rewind.next_turn(survey)
   :lifts(route) = turn.outcome else return none
   (lifted, washed) = (turn.lifted(route), turn.washed())
@@ -109,14 +150,28 @@ fn by_rewinding(survey: Survey) -> Step? {
 }
 
 fn by_replaying(board: Board) -> Step? {
+  claim if result is some(step) { is_sound(step, board) }
+
   findings = replay.run(board).findings
   finding = try findings.first_where(it => board.at(it.cell) is none)
   Step { cell: finding.cell, number: finding.number, reason: :replayed(finding.minute) }
 }
 
 fn by_trials(board: Board, choice: Choice, skill: Skill) -> Step? {
+  proved require is_fair(choice, board)
+  claim if result is some(step) { is_sound(step, board) }
+
   var trials = List<Trial>(), survivor: Guess? = none
-  for guess in choice.answers {
+  for at, guess in choice.answers {
+    invariant if survivor is some(kept) { choice.answers.has(kept) }
+    invariant every shift: Kitchen {
+      every tried in choice.answers[..at] {
+        if explains(shift, board) and left_in(shift, board.slots, tried.cell) == tried.number {
+          survivor == tried
+        }
+      }
+    }
+
     if objection_to(board, guess, skill) is some(objection) {
       trials.push(Trial { guess, objection })
     } else if survivor is none {
@@ -132,7 +187,21 @@ fn by_trials(board: Board, choice: Choice, skill: Skill) -> Step? {
 
 // The objections that are quickest for a person to check come first.
 fn objection_to(board: Board, guess: Guess, skill: Skill) -> Objection? {
+  claim every shift: Kitchen {
+    if explains(shift, board) and left_in(shift, board.slots, guess.cell) == guess.number {
+      result is none
+    }
+  }
+
   survey = Survey(board.with_entry(guess.cell, guess.number))
+  prove every shift: Kitchen {
+    if explains(shift, board) and left_in(shift, board.slots, guess.cell) == guess.number {
+      explains(shift, survey.board)
+    }
+  } by {
+    truth.stays_explained(shift, board, survey.board, guess.cell)
+  }
+
   if survey.dead_end(guess.cell.grid) is some(cell) { return :dead_end(cell) }
   if skill.knows_pairs and pairs.breach_near(survey, guess.cell, guess.number) is some(breach) {
     return :breach(breach)

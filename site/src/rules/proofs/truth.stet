@@ -112,3 +112,16 @@ pub proof fn is_unused(shift: Kitchen, board: Board, cell: Cell) {
     is_once(shift, board.slots, cell, other)
   }
 }
+
+// Writing in a shift's own number leaves a board that the shift still explains.
+pub proof fn stays_explained(shift: Kitchen, board: Board, written: Board, cell: Cell) {
+  require explains(shift, board) and written.slots == board.slots and board.has(cell)
+  require written.at(cell) == left_in(shift, board.slots, cell)
+  require every other: Cell {
+    if board.has(other) and other != cell and written.at(other) is not none {
+      written.at(other) == board.at(other)
+    }
+  }
+
+  claim explains(shift, written)
+}
