@@ -2,6 +2,8 @@
 import ./kitchen { Kitchen }
 import ./shelves { Shelves, Slot, has_no_gaps, holds, read_slots, slots_of }
 
+part proofs/board
+
 pub type Grid = rack | log | order
 
 // In the rack and the log, `index` counts slots in reading order. In the order, it counts minutes
@@ -102,6 +104,13 @@ pub fn Board.at(self, cell: Cell) -> Int? { @entries(cell.grid)[cell.index] }
 // Whether a cell is blank, and its grid doesn't have this number yet.
 pub spec fn Board.is_open(self, cell: Cell, number: Int) -> Bool {
   @has(cell) and @at(cell) is none and not @entries(cell.grid).has(some(number))
+}
+
+// Whether another board has this one's shape, and every number that this one has.
+pub spec fn Board.is_part_of(self, whole: Board) -> Bool {
+  @slots == whole.slots and every cell: Cell {
+    if @has(cell) and @at(cell) is some(number) { whole.at(cell) == number }
+  }
 }
 
 // The cell of a grid that holds a number.

@@ -9,6 +9,8 @@ import ./shelves { Route }
 import ./survey { Survey }
 import ./truth { explains, forces, left_in }
 
+part proofs/hints
+
 // How hard the engine may think. `trials` is how many wrong guesses one step may have to rule out.
 pub data Skill { trials: Int, knows_pairs: Bool }
 
@@ -72,10 +74,42 @@ pub fn next_step(board: Board, skill: Skill) -> Step? {
   none
 }
 
+// Whether `filled` is `board` with just these steps written in.
+pub spec fn is_after(filled: Board, board: Board, taken: [Step]) -> Bool {
+  board.is_part_of(filled)
+    and (every step in taken {
+      filled.has(step.cell) and filled.at(step.cell) == step.number
+    })
+    and every cell: Cell {
+      if board.has(cell) and board.at(cell) is none and filled.at(cell) is not none {
+        any step in taken { step.cell == cell }
+      }
+    }
+}
+
+// Whether each step is the one that the engine finds once those before it are written in.
+pub spec fn are_in_turn(taken: [Step], board: Board, skill: Skill) -> Bool {
+  every at, step in taken {
+    every filled: Board {
+      if is_after(filled, board, taken[..at]) {
+        is_sound(step, filled) and next_step(filled, skill) == step
+      }
+    }
+  }
+}
+
 // The steps that the engine takes, one after another, until it's stuck or the board is full.
 pub fn steps(board: Board, skill: Skill) -> List<Step> {
+  claim are_in_turn(result, board, skill)
+  claim terminates
+
   var taken = List<Step>(), filled = copy board
   while next_step(filled, skill) is some(step) {
+    invariant are_in_turn(taken, board, skill) and is_after(filled, board, taken)
+    decreases filled.rack.count_of(none) + filled.log.count_of(none) + filled.order.count_of(none)
+
+    proof takes_one_more(filled, board, taken, step, skill)
+    spec before = filled
     filled.write(step.cell, step.number)
     taken.push(step)
   }
@@ -85,9 +119,27 @@ pub fn steps(board: Board, skill: Skill) -> List<Step> {
 
 // The board after all of the engine's steps.
 pub fn recovered(board: Board, skill: Skill) -> Board {
-  if board.is_full() { return board }
+  if board.is_full() { board } else { with_every_step(board, skill) }
+}
+
+fn with_every_step(board: Board, skill: Skill) -> Board {
+  claim is_after(result, board, steps(board, skill))
+  claim every shift: Kitchen {
+    if explains(shift, board) { explains(shift, result) }
+  }
+
   var filled = copy board
-  for step in steps(board, skill) { filled.write(step.cell, step.number) }
+  taken = steps(board, skill)
+  for at, step in taken {
+    invariant is_after(filled, board, taken[..at])
+    invariant every shift: Kitchen {
+      if explains(shift, board) { explains(shift, filled) }
+    }
+
+    prove is_sound(step, filled)
+    filled.write(step.cell, step.number)
+  }
+
   filled
 }
 

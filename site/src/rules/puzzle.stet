@@ -3,7 +3,8 @@
 import random { Rng }
 import ./board { Board, Cell, Grid }
 import ./hints { Skill }
-import ./kitchen
+import ./kitchen { Kitchen }
+import ./truth { explains, is_impossible }
 
 pub table Level | title: Str  | pans: Int | skill: Skill {
   breakfast     | "Breakfast" | 5         | Skill { trials: 0, knows_pairs: false }
@@ -22,7 +23,7 @@ pub type Puzzle {
   pub readonly solution: Board,
 }
   // Replaying the solution's order reproduces both of its grids.
-  claim @solution.is_solved()
+  claim @solution.is_solved() and @solution.is_full() and not is_impossible(@solution)
 
   // No clue misleads the player.
   claim @clues.slots == @solution.slots
@@ -32,6 +33,25 @@ pub type Puzzle {
 
   // Every clue that was removed comes back by the hint engine's steps.
   claim hints.recovered(@clues, @level.skill) == @solution
+  claim @clues.is_full() or hints.is_after(@solution, @clues, hints.steps(@clues, @level.skill))
+
+  // No shift fits the clues but not the solution.
+  claim every shift: Kitchen {
+    if explains(shift, @clues) { explains(shift, @solution) }
+  }
+
+// A puzzle has exactly one answer. Any solved board that has its clues is its solution.
+pub proof fn Puzzle.has_one_answer(self, answer: Board) {
+  require answer.is_solved() and @clues.is_part_of(answer)
+  claim answer == @solution
+
+  shift = kitchen.after(answer.opening())
+  truth.explains_what_shows(shift, answer)
+  prove explains(shift, @clues)
+  prove explains(shift, @solution)
+  prove answer.is_full() and @solution.is_full()
+  board.same_cells(answer, @solution)
+}
 
 // A level and a number always give the same puzzle.
 pub fn generate(level: Level, number: Int) -> Puzzle {
@@ -49,6 +69,7 @@ fn with_every_clue(level: Level, order: [Int]) -> Puzzle {
   claim result.level == level
 
   solution = board.finished(order)
+  proof truth.explains_what_shows(kitchen.after(order), solution)
   Puzzle { level, clues: solution, solution }
 }
 

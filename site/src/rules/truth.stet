@@ -2,7 +2,7 @@
 //
 // A `shift` here is any kitchen at closing time. A board is a fragment of the shifts that explain
 // it, and a deduction is sound if it holds in every one of them.
-import ./board { Board, Cell, Grid, Guess }
+import ./board { Board, Cell, Grid, shows }
 import ./kitchen { Kitchen }
 import ./shelves { Slot, copies, is_on, lists_slots_of }
 import ./survey { comes_before }

@@ -125,3 +125,19 @@ pub proof fn stays_explained(shift: Kitchen, board: Board, written: Board, cell:
 
   claim explains(shift, written)
 }
+
+// A board that shows all of a shift is explained by it. So reasoning that's sound for every shift
+// is sound for every solved board.
+pub proof fn explains_what_shows(shift: Kitchen, board: Board) {
+  require shows(board, shift)
+  claim explains(shift, board)
+
+  unfold fills(shift, board.slots)
+  prove every at, pan in shift.order { board.order[at] == pan }
+  prove fills(shift, board.slots)
+  prove every cell: Cell {
+    if board.has(cell) { board.at(cell) == left_in(shift, board.slots, cell) }
+  } by {
+    reads(shift, board.slots, cell)
+  }
+}

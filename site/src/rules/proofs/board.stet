@@ -1,0 +1,23 @@
+// What follows from comparing boards a cell at a time.
+part of board
+
+proof fn keeps_entry(some_of: Board, whole: Board, cell: Cell) {
+  require some_of.is_part_of(whole) and some_of.has(cell)
+  claim some_of.at(cell) is none or whole.at(cell) == some_of.at(cell)
+}
+
+pub proof fn same_cells(a: Board, b: Board) {
+  require a.is_part_of(b) and b.is_part_of(a)
+  claim a == b
+
+  prove every grid: Grid { a.entries(grid) == b.entries(grid) } by {
+    prove every index in 0..a.pans() { a.entries(grid)[index] == b.entries(grid)[index] } by {
+      keeps_entry(a, b, Cell { grid, index })
+      keeps_entry(b, a, Cell { grid, index })
+    }
+  }
+
+  prove a.entries(:rack) == b.entries(:rack)
+    and a.entries(:log) == b.entries(:log)
+    and a.entries(:order) == b.entries(:order)
+}
