@@ -123,8 +123,8 @@ fn follow_hint() {
   var next = copy @game
   match shown {
     :mistake(guess) => next.erase(guess.cell)
-    :step(step) if @is_hint_explained => next.enter(step.guess())
-    :step(_) => @is_hint_explained = true
+    :step(step, _) if @is_hint_explained => next.enter(step.guess())
+    :step(_, _) => @is_hint_explained = true
   }
 
   move_to(next)

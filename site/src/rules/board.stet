@@ -128,7 +128,11 @@ pub fn Board.cells_of(self, grid: Grid) -> List<Cell> {
 
 pub fn Board.cells(self) -> List<Cell> { @cells_of(:rack) + @cells_of(:log) + @cells_of(:order) }
 
-pub fn Board.blanks(self) -> List<Cell> { @cells().filter(cell => @at(cell) is none) }
+pub fn Board.blanks(self) -> List<Cell> {
+  claim every cell: Cell { result.has(cell) == (@has(cell) and @at(cell) is none) }
+
+  @cells().filter(cell => @at(cell) is none)
+}
 
 // The numbers that a grid doesn't have yet, from the smallest up.
 pub fn Board.unused(self, grid: Grid) -> List<Int> {

@@ -1,7 +1,9 @@
 // A puzzle that someone is working on.
 import ./board { Board, Cell, Guess }
 import ./hints { Step }
+import ./kitchen { Kitchen }
 import ./puzzle { Puzzle }
+import ./truth { explains, is_impossible }
 
 pub type Game {
   pub readonly puzzle: Puzzle,
@@ -102,29 +104,73 @@ pub fn Game.notes_in(self, cell: Cell) -> List<Int> {
 
 // What the player has written.
 pub fn Game.entries(self) -> List<Guess> {
+  claim every guess: Guess {
+    result.has(guess)
+      == (@board.has(guess.cell)
+        and not @is_clue(guess.cell)
+        and @board.at(guess.cell) == guess.number)
+  } by {
+    prove @puzzle.clues.blanks().has(guess.cell)
+      == (@board.has(guess.cell) and not @is_clue(guess.cell))
+  }
+
   @puzzle.clues.blanks().filter_map(cell => Guess { cell, number: try @board.at(cell) })
 }
 
-pub type Hint = mistake(Guess) | step(Step)
+// A step comes with the board that it's reasoned from, which has only what the player has.
+pub type Hint = mistake(Guess) | step(step: Step, from: Board)
 
 pub fn Hint.cell(self) -> Cell {
   match self {
     :mistake(guess) => guess.cell
-    :step(step) => step.cell
+    :step(step, _) => step.cell
   }
 }
 
 // Reasoning from a wrong entry would mislead, so a mistake is pointed out before any step.
 pub fn Game.hint(self) -> Hint? {
-  claim if result is some(:step(step)) { @puzzle.solution.at(step.cell) == step.number }
-  claim if result is some(:mistake(guess)) { @puzzle.solution.at(guess.cell) != guess.number }
+  // There's a hint until the puzzle is solved, and it's a step just if every entry is right.
+  claim (result is none) == (@board == @puzzle.solution)
+  claim (result is some(:mistake(_))) == not @board.is_part_of(@puzzle.solution)
+  claim if result is some(:mistake(guess)) {
+    @entries().has(guess) and @puzzle.solution.at(guess.cell) != guess.number
+  }
+
+  // A step is the engine's own, and needs nothing that the player hasn't got.
+  claim if result is some(:step(step, from)) {
+    from.is_part_of(@board)
+      and hints.next_step(from, @puzzle.level.skill) == step
+      and (from == @board or hints.steps(@puzzle.clues, @puzzle.level.skill).has(step))
+  }
+
+  // Following it fills a blank with the right number, and moves no other.
+  claim if result is some(:step(step, _)) {
+    @puzzle.solution.at(step.cell) == step.number
+      and @board.is_open(step.cell, step.number)
+      and @accepts(step.guess())
+  }
 
   solution = @puzzle.solution
   if @entries().first_where(guess => solution.at(guess.cell) != guess.number) is some(guess) {
     return :mistake(guess)
   }
 
-  step = try hints.next_step(@board, @puzzle.level.skill)
-  if solution.at(step.cell) != step.number { panic("the hint engine disagrees with the solution") }
-  :step(step)
+  prove @board.is_part_of(solution)
+  prove not is_impossible(solution)
+  prove every shift: Kitchen {
+    if explains(shift, solution) { explains(shift, @board) }
+  }
+
+  skill = @puzzle.level.skill
+  if hints.next_step(@board, skill) is some(step) { return :step(step, @board) }
+
+  // Once in a long while, a right entry hides an objection that the engine needed. The puzzle's own
+  // steps still lead on. Mending the engine instead would change which clues puzzles have.
+  (step, from) = hints.first_untaken(@puzzle.clues, skill, @board) else {
+    proof board.same_cells(@board, solution)
+    return none
+  }
+
+  proof board.has_room(@board, solution, step.cell, step.number)
+  :step(step, from)
 }

@@ -44,7 +44,7 @@ test "a note hides while its number is used, and erasing takes the number before
 
 test "a hint points out a wrong entry first" {
   var game = first_game()
-  expect game.hint() is some(:step(_))
+  expect game.hint() is some(:step(_, _))
   game.enter(guess(:rack, 0, 2))
   expect game.hint() == :mistake(guess(:rack, 0, 2))
 }
@@ -60,10 +60,23 @@ test "following the hints mends any mess, and solves the puzzle" {
     while game.hint() is some(hint) {
       match hint {
         :mistake(wrong) => game.erase(wrong.cell)
-        :step(step) => game.enter(step.guess())
+        :step(step, _) => game.enter(step.guess())
       }
     }
 
+    expect game.board.is_solved()
+  }
+}
+
+test "the hints solve the puzzles in which right entries can leave the engine stuck" {
+  for (level, number, entries) in [
+    (Level.dinner, 9423, [guess(:order, 7, 8)].list()),
+    (Level.banquet, 7191, [guess(:rack, 4, 12), guess(:log, 11, 12), guess(:order, 6, 6)].list()),
+  ] {
+    var game = Game(puzzle.generate(level, number))
+    for entry in entries { game.enter(entry) }
+    expect not hints.recovered(game.board, level.skill).is_solved()
+    while game.hint() is some(:step(step, _)) { game.enter(step.guess()) }
     expect game.board.is_solved()
   }
 }

@@ -143,6 +143,42 @@ fn with_every_step(board: Board, skill: Skill) -> Board {
   filled
 }
 
+// The first of the steps from `clues` whose cell is blank on `board`, and the board it's taken
+// from.
+pub fn first_untaken(clues: Board, skill: Skill, board: Board) -> (Step, Board)? {
+  proved require clues.slots == board.slots
+  claim (result is none) == every step in steps(clues, skill) { board.at(step.cell) is not none }
+  claim if result is some((step, from)) {
+    steps(clues, skill).has(step)
+      and next_step(from, skill) == step
+      and is_sound(step, from)
+      and board.at(step.cell) is none
+      and clues.is_part_of(from)
+  }
+
+  claim every whole: Board {
+    if result is some((_, from))
+        and clues.is_part_of(board)
+        and board.is_part_of(whole)
+        and is_after(whole, clues, steps(clues, skill)) {
+      from.is_part_of(board)
+    }
+  }
+
+  var from = copy clues
+  taken = steps(clues, skill)
+  for at, step in taken {
+    invariant is_after(from, clues, taken[..at])
+    invariant every earlier in taken[..at] { board.at(earlier.cell) is not none }
+
+    prove is_sound(step, from)
+    if board.at(step.cell) is none { return (step, from) }
+    from.write(step.cell, step.number)
+  }
+
+  none
+}
+
 // The choices that have at most `most` answers, with the narrowest first. Making a puzzle asks for
 // these thousands of times, so the others aren't even listed.
 fn choices_on(survey: Survey, most: Int) -> List<Choice> {

@@ -2,7 +2,7 @@
 // asked for, and a word about anything that's plainly wrong.
 import icons { Icon }
 import ../explanation
-import ../rules/board { Guess }
+import ../rules/board { Board, Guess }
 import ../rules/game { Hint }
 import ../rules/hints { Step }
 import ../rules/progress { ShiftNumber }
@@ -84,7 +84,7 @@ pub view HintCard(hint: Hint) {
     </header>
     match hint {
       :mistake(guess) => <Mistake guess={guess}/>
-      :step(step) => <Reasoning step={step}/>
+      :step(step, from) => <Reasoning step={step} board={from}/>
     }
     <button class="primary" autofocus on.click={session.take_hint()}>{next_label(hint)}</button>
   </section>
@@ -99,18 +99,16 @@ view Mistake(guess: Guess) {
   <p>"You’ve written that {words.statement(guess)}, and that isn’t so."</p>
 }
 
-view Reasoning(step: Step) {
-  live board = session.game.board
-
+view Reasoning(step: Step, board: Board) {
   if not session.is_hint_explained {
     <p>{explanation.nudge(step)}</p>
   } else {
-    for index, paragraph in explanation.of_step(@board, step) key index {
+    for index, paragraph in explanation.of_step(board, step) key index {
       <div class="scratch">
         <p>
           if paragraph.lead != "" { <b>"{paragraph.lead} "</b> } {paragraph.text}
         </p>
-        if paragraph.sketch is some(sketch) { <Diagram sketch={sketch} pans={@board.pans()}/> }
+        if paragraph.sketch is some(sketch) { <Diagram sketch={sketch} pans={board.pans()}/> }
       </div>
     }
     <p class="conclusion">{explanation.conclusion(step)}</p>

@@ -65,3 +65,29 @@ test "the status counts the blanks, and says when a full board is wrong" {
   fill(tab, "order", 3, 4)
   expect tab.texts(css("#status h2")) == ["Not quite"]
 }
+
+// With just these entries, all of them right, the engine is stuck, and Hint used to do nothing.
+test "there's a hint even where right entries have hidden the engine's way forward" {
+  tab = open_tab("/?shift=dinner-9423")
+  for (index, pan) in [(0, 1), (8, 9)] { fill(tab, "rack", index, pan) }
+  for (index, minute) in [(0, 1), (1, 2), (2, 3), (3, 4), (8, 9)] {
+    fill(tab, "log", index, minute)
+  }
+
+  fill(tab, "order", 7, 8)
+  tab.click("Hint")
+  expect marked(tab, "hinted") == ["Rack slot E: blank"]
+  tab.click("Show me why")
+  expect tab.texts(css("#hint p")) == [
+    "Pan 6 can only go in rack slot E, F or G.",
+    "Suppose pan 6 ends up in slot F. Then rewinding shows that minute 9 washed pan 5. But the order has that at another minute.",
+    "Suppose pan 6 ends up in slot G. Then rewinding shows that minute 9 washed pan 5. But the order has that at another minute.",
+    "So pan 6 ends up in slot E.",
+  ]
+
+  // The sketches are of the board that the step is reasoned from, which doesn't have pan 9 yet.
+  expect tab.name_of(css("#hint .scratch:nth-of-type(2) .diagram"))
+    == "After minute 9: 1 B C 5 E / 6 G / 7 I"
+  tab.click("Fill it in")
+  expect drawn(tab, "rack") == "1 . . 5 6 . . 7 9"
+}

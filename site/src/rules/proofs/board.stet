@@ -21,3 +21,16 @@ pub proof fn same_cells(a: Board, b: Board) {
     and a.entries(:log) == b.entries(:log)
     and a.entries(:order) == b.entries(:order)
 }
+
+// What a fuller board has in a blank isn't anywhere else in that grid.
+pub proof fn has_room(some_of: Board, whole: Board, cell: Cell, number: Int) {
+  require some_of.is_part_of(whole)
+    and some_of.has(cell)
+    and some_of.at(cell) is none
+    and whole.at(cell) == number
+  claim some_of.is_open(cell, number)
+
+  if some_of.entries(cell.grid).find(some(number)) is some(index) {
+    keeps_entry(some_of, whole, Cell { ..cell, index })
+  }
+}
