@@ -1,6 +1,6 @@
 // The three linked grids as a player sees them, with any number of cells still blank.
 import ./kitchen { Kitchen }
-import ./shelves { Shelves, Slot, has_no_gaps, holds, read_slots, slots_of }
+import ./shelves { Shelves, Slot, has_no_gaps, holds, is_stacked, read_slots, slots_of }
 
 part proofs/board
 
@@ -21,7 +21,9 @@ pub type Board {
 }
   // No grid ever has a number twice, or one that's out of range.
   claim is_tidy(@rack, @slots.size) and is_tidy(@log, @slots.size) and is_tidy(@order, @slots.size)
-  claim has_no_gaps(@slots)
+
+  // The slots make rows, and no row is longer than the one above it.
+  claim has_no_gaps(@slots) and is_stacked(@slots)
 
 pub spec fn is_tidy(entries: [Int?], pans: Int) -> Bool {
   entries.size == pans and every at, entry in entries {
@@ -65,7 +67,7 @@ pub fn finished(order: [Int]) -> Board {
 
   ending = kitchen.after(order)
   slots = slots_of(ending.rack)
-  prove has_no_gaps(slots) by { shelves.leaves_no_gaps(slots, ending.rack) }
+  prove has_no_gaps(slots) and is_stacked(slots) by { shelves.leaves_no_gaps(slots, ending.rack) }
   Board {
     slots,
     rack: read_slots(ending.rack, slots),
@@ -101,9 +103,12 @@ pub fn Board.has(self, cell: Cell) -> Bool { 0 <= cell.index < @pans() }
 
 pub fn Board.at(self, cell: Cell) -> Int? { @entries(cell.grid)[cell.index] }
 
-// Whether a cell is blank, and its grid doesn't have this number yet.
+// Whether a cell is blank, and this is one of the numbers that its grid doesn't have yet.
 pub spec fn Board.is_open(self, cell: Cell, number: Int) -> Bool {
-  @has(cell) and @at(cell) is none and not @entries(cell.grid).has(some(number))
+  @has(cell)
+    and @at(cell) is none
+    and 1 <= number <= @pans()
+    and not @entries(cell.grid).has(some(number))
 }
 
 // Whether another board has this one's shape, and every number that this one has.

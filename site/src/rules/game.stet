@@ -129,6 +129,9 @@ pub fn Hint.cell(self) -> Cell {
 
 // Reasoning from a wrong entry would mislead, so a mistake is pointed out before any step.
 pub fn Game.hint(self) -> Hint? {
+  claim never panics except ["deep recursion"]
+  claim terminates
+
   // There's a hint until the puzzle is solved, and it's a step just if every entry is right.
   claim (result is none) == (@board == @puzzle.solution)
   claim (result is some(:mistake(_))) == not @board.is_part_of(@puzzle.solution)

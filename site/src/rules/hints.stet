@@ -59,6 +59,7 @@ spec fn is_fair(choice: Choice, board: Board) -> Bool {
 }
 
 pub fn next_step(board: Board, skill: Skill) -> Step? {
+  claim never panics except ["deep recursion"]
   claim if result is some(step) { is_sound(step, board) }
 
   survey = Survey(board)
@@ -67,7 +68,7 @@ pub fn next_step(board: Board, skill: Skill) -> Step? {
   }
 
   if (by_rewinding(survey) else by_replaying(board)) is some(step) { return step }
-  for choice in choices_on(survey, skill.trials + 1) {
+  for choice in choices_on(survey, skill.trials.saturating_add(1)) {
     if by_trials(board, choice, skill) is some(step) { return step }
   }
 
@@ -225,6 +226,7 @@ fn choices_on(survey: Survey, most: Int) -> List<Choice> {
 
 // Undoing a minute ties a slot of the rack to a minute of the order, so either fills the other.
 fn by_rewinding(survey: Survey) -> Step? {
+  claim never panics except ["deep recursion"]
   claim if result is some(step) { is_sound(step, survey.board) }
 
   turn = try rewind.next_turn(survey)
@@ -238,6 +240,7 @@ fn by_rewinding(survey: Survey) -> Step? {
 }
 
 fn by_replaying(board: Board) -> Step? {
+  claim never panics
   claim if result is some(step) { is_sound(step, board) }
 
   findings = replay.run(board).findings
@@ -247,6 +250,7 @@ fn by_replaying(board: Board) -> Step? {
 
 fn by_trials(board: Board, choice: Choice, skill: Skill) -> Step? {
   proved require is_fair(choice, board)
+  claim never panics except ["deep recursion"]
   claim if result is some(step) { is_sound(step, board) }
 
   var trials = List<Trial>(), survivor: Guess? = none
@@ -275,6 +279,8 @@ fn by_trials(board: Board, choice: Choice, skill: Skill) -> Step? {
 
 // The objections that are quickest for a person to check come first.
 fn objection_to(board: Board, guess: Guess, skill: Skill) -> Objection? {
+  proved require board.is_open(guess.cell, guess.number)
+  claim never panics except ["deep recursion"]
   claim every shift: Kitchen {
     if explains(shift, board) and left_in(shift, board.slots, guess.cell) == guess.number {
       result is none

@@ -24,6 +24,8 @@ pub data Breach { pair: Pair, must_be_lower: Bool }
 
 // Looks at the pairs that a number belongs to, once it's written in a cell.
 pub fn breach_near(survey: Survey, cell: Cell, number: Int) -> Breach? {
+  proved require survey.board.has(cell) and 1 <= number <= survey.board.pans()
+  claim never panics
   claim if result is not none { is_impossible(survey.board) }
 
   pairs = match cell.grid {

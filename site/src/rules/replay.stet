@@ -35,6 +35,7 @@ pub spec fn is_sound(replay: Replay, board: Board) -> Bool {
 }
 
 pub fn run(board: Board) -> Replay {
+  claim never panics
   claim is_sound(result, board)
 
   var replay = Replay {}, kitchen = Kitchen()
@@ -66,6 +67,8 @@ pub fn run(board: Board) -> Replay {
     invariant is_sound(replay, board)
 
     prove index < board.pans()
+    prove shelves.copies(kitchen.rack, number) > 0
+    prove 1 <= number <= board.pans()
     prove every shift: Kitchen {
       if explains(shift, board) {
         left_in(shift, board.slots, Cell { grid: :rack, index }) == number
@@ -85,6 +88,7 @@ fn Replay.add(edit self, board: Board, finding: Finding) {
   proved require is_sound(self, board)
     and board.has(finding.cell)
     and forces(board, finding.cell, finding.number)
+  proved require 1 <= finding.number <= board.pans()
   claim is_sound(self, board)
 
   is_open = board.at(finding.cell) is none and board.find(finding.cell.grid, finding.number) is none

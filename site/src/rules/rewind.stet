@@ -4,7 +4,7 @@
 // which it ends the shift.
 import ./board { Board, Cell, numbers_slots }
 import ./kitchen { Kitchen }
-import ./shelves { Route, Shelves, Slot, ends_last, holds, is_on, length, was_bumped }
+import ./shelves { Route, Shelves, Slot, ends_last, holds, is_on, is_stacked, length, was_bumped }
 import ./survey { Survey, comes_before }
 import ./truth { explains, is_impossible, left_in }
 
@@ -67,9 +67,11 @@ pub spec fn can_match(board: Board, slot: Int, at: Int) -> Bool {
 
 // The turns from the last minute back, up to and including the first that can't be undone.
 pub fn turns(survey: Survey) -> List<Turn> {
+  claim never panics except ["deep recursion"]
   claim every turn in result { is_sound(turn, survey.board) }
 
   var done = List<Turn>(), shelves = survey.board.shelves()
+  proof starts_as_stack(survey.board, shelves)
   prove every shift: Kitchen {
     if explains(shift, survey.board) { names(shift, survey.board, shelves, survey.board.pans()) }
   } by {
@@ -78,7 +80,7 @@ pub fn turns(survey: Survey) -> List<Turn> {
 
   for minute in reverse 1..=survey.board.pans() {
     invariant every turn in done { is_sound(turn, survey.board) }
-    invariant is_rack_after(survey.board, shelves, minute)
+    invariant is_rack_after(survey.board, shelves, minute) and is_stack(shelves, survey.board)
 
     outcome = outcome_of(survey, shelves, minute)
     done.push(Turn { minute, shelves, outcome })
@@ -98,6 +100,7 @@ pub fn turns(survey: Survey) -> List<Turn> {
 // The latest minute that still needs thought: one that can't be undone, or whose pan is written in
 // only one of the rack and the order.
 pub fn next_turn(survey: Survey) -> Turn? {
+  claim never panics except ["deep recursion"]
   claim if result is some(turn) { is_sound(turn, survey.board) }
 
   board = survey.board
@@ -109,6 +112,9 @@ pub fn next_turn(survey: Survey) -> Turn? {
 
 fn outcome_of(survey: Survey, shelves: Shelves, minute: Int) -> Outcome {
   proved require 1 <= minute <= survey.board.pans() and is_rack_after(survey.board, shelves, minute)
+  proved require is_stack(shelves, survey.board)
+  claim never panics except ["deep recursion"]
+  claim if result is :lifts(route) { ends_in_corner(route, shelves) }
   claim is_sound(Turn { minute, shelves, outcome: result }, survey.board)
 
   logged = survey.board.find(:log, minute) else return :unlogged
@@ -150,6 +156,11 @@ fn outcome_of(survey: Survey, shelves: Shelves, minute: Int) -> Outcome {
 // Every route that could have ended at a slot. A pan was bumped by the largest smaller pan on the
 // shelf above, and the one right above it is always smaller.
 fn routes_to(survey: Survey, shelves: Shelves, shelf: Int, place: Int) -> List<Route> {
+  proved require is_stack(shelves, survey.board)
+    and 0 <= shelf < shelves.size
+    and 0 <= place < shelves[shelf].size
+  claim never panics except ["deep recursion"]
+  claim every route in result { route.size == shelf + 1 and runs_through(route, shelves) }
   claim every shift: Kitchen {
     every at, route in shift.routes {
       if passes(shift, survey.board, shelves, at, shelf, place) {
@@ -164,6 +175,7 @@ fn routes_to(survey: Survey, shelves: Shelves, shelf: Int, place: Int) -> List<R
   var routes = List<Route>()
   for from in place..above.size {
     invariant has_ways(routes, survey.board, shelves, shelf, place, from)
+    invariant every route in routes { route.size == shelf + 1 and runs_through(route, shelves) }
 
     if from > place and not can_be_smaller(survey, above[from], pan) { break }
     if from + 1 < above.size and not can_be_smaller(survey, pan, above[from + 1]) { continue }
@@ -222,9 +234,9 @@ fn can_be_washed(survey: Survey, pan: Int, minute: Int) -> Bool {
 
 // Moves each pan on a route up a shelf, and takes the top one away.
 fn undo(edit shelves: Shelves, route: Route) {
-  claim if 0 < route.size <= shelves.size and not (old shelves)[route.size - 1].is_empty() {
-    is_undone(old shelves, shelves, route)
-  }
+  proved require runs_through(route, shelves)
+  claim is_undone(old shelves, shelves, route)
+  claim never panics
 
   last = route.size - 1
   for shelf in 0..last {

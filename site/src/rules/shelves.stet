@@ -172,6 +172,16 @@ spec fn follows_on(slots: [Slot], at: Int) -> Bool {
   }
 }
 
+// Whether each slot below the top shelf has one right above it.
+pub spec fn is_stacked(slots: [Slot]) -> Bool {
+  opaque
+
+  every slot in slots {
+    slot.shelf == 0
+      or any above in slots { above.shelf == slot.shelf - 1 and above.place == slot.place }
+  }
+}
+
 // Whether these are just the slots that are filled, in reading order.
 pub spec fn lists_slots_of(slots: [Slot], shelves: [List<Int>]) -> Bool {
   slots.size == shelves.sum(row => row.size)

@@ -33,6 +33,7 @@ spec fn are_sound(spans: [Span], board: Board, grid: Grid) -> Bool {
 }
 
 pub fn Survey.new(take board: Board) -> Survey {
+  claim never panics
   claim result.board == board
 
   spans = Grid.all.map(grid => spans_of(board, grid))
@@ -86,6 +87,7 @@ fn spans_of(board: Board, grid: Grid) -> List<Span> {
 
   entries = board.entries(grid)
   unused = board.unused(grid)
+  proof if entries.find(none) is some(blank) { has_enough(board, grid, [blank], unused) }
   var spans = List.filled_by(entries.size, index => match entries[index] {
     some(number) => Span { least: number, most: number }
     none => Span { least: unused[0], most: unused[unused.size - 1] }
@@ -139,6 +141,7 @@ fn raise_floors(edit spans: [Span], board: Board, grid: Grid, unused: [Int]) {
       leaves_smaller(shift, board, Cell { grid, index }, unused, counted)
     }
 
+    proof has_enough(board, grid, counted, unused)
     spans[index].least = unused[blanks..].first_where(number => number > floor) else slots.size + 1
   }
 }
@@ -182,6 +185,7 @@ fn lower_ceilings(edit spans: [Span], board: Board, grid: Grid, unused: [Int]) {
       leaves_larger(shift, board, Cell { grid, index }, unused, counted)
     }
 
+    proof has_enough(board, grid, counted, unused)
     spans[index].most = unused[..unused.size - blanks].last_where(number => number < ceiling) else 0
   }
 }

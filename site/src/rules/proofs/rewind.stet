@@ -181,3 +181,35 @@ proof fn names_the_last_rack(shift: Kitchen, board: Board, shelves: Shelves) {
     prove is_on(shift.rack, board.slots[row[row.size - 1]])
   }
 }
+
+// Whether shelves can be rewound, even if the board is wrong: they have a row for each of its rows,
+// none is longer than the one above, and each pan is named by one of its slots.
+spec fn is_stack(shelves: Shelves, board: Board) -> Bool {
+  (every slot in board.slots { 0 <= slot.shelf < shelves.size and 0 <= slot.place })
+    and (every shelf in 1..shelves.size { shelves[shelf].size <= shelves[shelf - 1].size })
+    and every row in shelves {
+      every index in row { 0 <= index < board.pans() }
+    }
+}
+
+// Whether a route has a pan on each shelf that it comes to.
+spec fn runs_through(route: Route, shelves: Shelves) -> Bool {
+  0 < route.size <= shelves.size
+    and every shelf, place in route { 0 <= place < shelves[shelf].size }
+}
+
+// Whether a route ends in a slot with no pan right of it or below it.
+spec fn ends_in_corner(route: Route, shelves: Shelves) -> Bool {
+  runs_through(route, shelves) and shelves[route.size - 1].size > length(shelves, route.size)
+}
+
+proof fn starts_as_stack(board: Board, shelves: Shelves) {
+  require numbers_slots(shelves, board.slots)
+  claim is_stack(shelves, board)
+
+  unfold is_stacked(board.slots)
+  prove every shelf in 1..shelves.size { shelves[shelf].size <= shelves[shelf - 1].size } by {
+    last = board.slots[shelves[shelf][shelves[shelf].size - 1]]
+    prove any above in board.slots { above.shelf == shelf - 1 and above.place == last.place }
+  }
+}

@@ -201,14 +201,20 @@ proof fn reads_on(slots: List<Slot>, shelves: Shelves, at: Int) {
 
 pub proof fn leaves_no_gaps(slots: List<Slot>, shelves: Shelves) {
   require is_increasing(shelves) and lists_slots_of(slots, shelves)
-  claim has_no_gaps(slots)
+  claim has_no_gaps(slots) and is_stacked(slots)
 
   prove every at in 0..slots.size { follows_on(slots, at) } by { reads_on(slots, shelves, at) }
+  prove every slot in slots {
+    slot.shelf == 0 or (slot.shelf > 0 and slots.has(Slot { ..slot, shelf: slot.shelf - 1 }))
+  }
+
+  unfold is_stacked(slots)
 }
 
 pub proof fn counts_joined(shelves: Shelves) {
   decreases shelves.size
   claim shelves.flat_map(row => row).size == shelves.sum(row => row.size)
+  claim every number in shelves.flat_map(row => row) { copies(shelves, number) > 0 }
 
   if shelves.size > 0 { counts_joined(shelves[..shelves.size - 1]) }
 }

@@ -15,6 +15,52 @@ spec fn are_blanks(indexes: [Int], board: Board, grid: Grid, limit: Int) -> Bool
   }
 }
 
+// Even on a board that's wrong, there's an unused number for each blank.
+proof fn has_enough(board: Board, grid: Grid, indexes: [Int], unused: [Int]) {
+  require are_unused(unused, board, grid) and are_blanks(indexes, board, grid, board.pans())
+  claim indexes.size <= unused.size
+
+  // Each of these blanks and each number gets its own place, in the grid or among the unused.
+  pans = board.pans()
+  blanks = indexes.map(index => -index)
+  items = blanks + range_list(1, pans + 1)
+  prove every item in items {
+    if item <= 0 { indexes.has(-item) } else { item <= pans }
+  }
+
+  prove items.all_distinct(item => item)
+  prove every item in items {
+    0 <= place_for(item, board.entries(grid), unused) < pans + unused.size
+  }
+
+  prove items.all_distinct(item => place_for(item, board.entries(grid), unused))
+  pigeonhole_in_range(
+    items,
+    item => place_for(item, board.entries(grid), unused),
+    0,
+    pans + unused.size,
+  )
+}
+
+spec fn place_for(item: Int, entries: [Int?], unused: [Int]) -> Int {
+  opaque
+
+  claim if item <= 0 {
+    result == -item
+  } else if 0 <= result < entries.size {
+    entries[result] is some(number) and number == item
+  } else if entries.size <= result < entries.size + unused.size {
+    unused[result - entries.size] == item
+  } else {
+    not unused.has(item)
+      and every entry in entries { not (entry is some(number) and number == item) }
+  }
+
+  if item <= 0 { return -item }
+  if entries.find_where(entry => entry is some(number) and number == item) is some(at) { return at }
+  entries.size + (unused.find(item) else unused.size)
+}
+
 // Different blanks hold different unused numbers, so a range that has them all is at least as long.
 proof fn blanks_need_room(
   shift: Kitchen,
