@@ -83,6 +83,15 @@ pub fn Board.is_solved(self) -> Bool {
     @is_full() and increases(@rack, @slots) and increases(@log, @slots)
   }
 
+  // And a right answer is never turned down.
+  claim every shift: Kitchen {
+    if shows(self, shift) { result }
+  } by {
+    prove every at, pan in shift.order { @order[at] == pan }
+    prove @opening() == shift.order
+    shows_one(self, shift, finished(@opening()), kitchen.after(@opening()))
+  }
+
   order = @opening()
   order.size == @pans() and self == finished(order)
 }

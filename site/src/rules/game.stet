@@ -29,6 +29,10 @@ pub fn Game.is_clue(self, cell: Cell) -> Bool { @puzzle.clues.at(cell) is not no
 
 // Whether a guess is on the board, and would disturb no clue.
 pub fn Game.accepts(self, guess: Guess) -> Bool {
+  claim if result {
+    @board.has(guess.cell) and @puzzle.clues.is_open(guess.cell, guess.number)
+  }
+
   // The right number is never refused, so a puzzle can always be finished.
   claim if @board.has(guess.cell)
       and not @is_clue(guess.cell)

@@ -102,6 +102,10 @@ pub spec fn are_in_turn(taken: [Step], board: Board, skill: Skill) -> Bool {
 // The steps that the engine takes, one after another, until it's stuck or the board is full.
 pub fn steps(board: Board, skill: Skill) -> List<Step> {
   claim are_in_turn(result, board, skill)
+  claim every filled: Board {
+    if is_after(filled, board, result) { next_step(filled, skill) is none }
+  }
+
   claim terminates
 
   var taken = List<Step>(), filled = copy board
@@ -113,6 +117,12 @@ pub fn steps(board: Board, skill: Skill) -> List<Step> {
     spec before = filled
     filled.write(step.cell, step.number)
     taken.push(step)
+  }
+
+  prove every other: Board {
+    if is_after(other, board, taken) { other == filled }
+  } by {
+    leads_to_one(other, filled, board, taken)
   }
 
   taken

@@ -192,6 +192,11 @@ fn lower_ceilings(edit spans: [Span], board: Board, grid: Grid, unused: [Int]) {
 
 // The filled cells that are out of order with another in their grid.
 pub fn misplaced(board: Board) -> List<Cell> {
+  // Right entries are never marked.
+  claim every shift: Kitchen {
+    if explains(shift, board) { result.is_empty() }
+  }
+
   board.cells().filter(cell => {
     cell.grid != :order
       and board.cells_of(cell.grid)
@@ -200,6 +205,10 @@ pub fn misplaced(board: Board) -> List<Cell> {
 }
 
 fn is_upset(board: Board, first: Cell, second: Cell) -> Bool {
+  claim every shift: Kitchen {
+    if explains(shift, board) and first.grid == second.grid and first.grid != :order { not result }
+  }
+
   low = board.at(first) else return false
   high = board.at(second) else return false
   comes_before(board.slots[first.index], board.slots[second.index]) and low > high

@@ -34,3 +34,12 @@ pub proof fn has_room(some_of: Board, whole: Board, cell: Cell, number: Int) {
     keeps_entry(some_of, whole, Cell { ..cell, index })
   }
 }
+
+// A shift leaves only one board.
+proof fn shows_one(a: Board, first: Kitchen, b: Board, second: Kitchen) {
+  require shows(a, first) and shows(b, second) and first.order == second.order
+  claim a == b
+
+  kitchen.order_decides(first, second)
+  prove a.rack == b.rack and a.log == b.log
+}
