@@ -120,3 +120,14 @@ test "a link to the last shift of each level opens the puzzle that it always has
     expect ["rack", "log", "order"].map(grid => drawn(tab, grid)).join(" / ") == clues
   }
 }
+
+test "work that the first version of the page saved still opens" {
+  tab = open_tab("/")
+  tab.store(
+    :local,
+    "dishwashers-rack",
+    `{"level":"lunch","numbers":{"lunch":12},"sheets":{"lunch-12":{"entries":[{"cell":{"grid":"rack","index":0},"number":1}],"notes":[{"cell":{"grid":"log","index":1},"number":2}],"is_solved":false}}}`,
+  )
+  tab.visit("/")
+  expect drawn(tab, "rack") == "1 . . . . . 4" and tab.is_visible("Log slot B: maybe 2")
+}

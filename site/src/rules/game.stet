@@ -18,6 +18,7 @@ pub type Game {
 
   // A note is kept once, so one toggle takes it away.
   claim @notes.all_distinct(note => note)
+  claim every note in @notes { @puzzle.clues.is_open(note.cell, note.number) }
 
 pub fn Game.new(take puzzle: Puzzle) -> Game {
   claim result.puzzle == puzzle and result.board == puzzle.clues and result.notes.is_empty()
@@ -29,9 +30,7 @@ pub fn Game.is_clue(self, cell: Cell) -> Bool { @puzzle.clues.at(cell) is not no
 
 // Whether a guess is on the board, and would disturb no clue.
 pub fn Game.accepts(self, guess: Guess) -> Bool {
-  claim if result {
-    @board.has(guess.cell) and @puzzle.clues.is_open(guess.cell, guess.number)
-  }
+  claim result == @puzzle.clues.is_open(guess.cell, guess.number)
 
   // The right number is never refused, so a puzzle can always be finished.
   claim if @board.has(guess.cell)
@@ -92,6 +91,7 @@ pub fn Game.erase(edit self, cell: Cell) {
 
 pub fn Game.toggle_note(edit self, note: Guess) {
   claim @puzzle == old @puzzle and @board == old @board
+  claim if @accepts(note) and not (old @notes).has(note) { @notes == old @notes + [note] }
   claim if @accepts(note) { @notes.has(note) != (old @notes).has(note) } else { self == old self }
   claim every other: Guess {
     other == note or @notes.has(other) == (old @notes).has(other)

@@ -1,6 +1,6 @@
 // What's kept between visits. A puzzle isn't saved, since its level and number make it again.
 import json { Json }
-import ./board { Guess }
+import ./board { Board, Cell, Guess }
 import ./game { Game }
 import ./puzzle { Level, Puzzle }
 
@@ -20,18 +20,83 @@ pub fn Shift.from_name(name: Str) -> Shift? {
 pub data Sheet { entries: List<Guess> = [], notes: List<Guess> = [], is_solved: Bool = false }
 pub Sheet is Json
 
+// Whether a sheet's entries are just what a board has besides its clues.
+spec fn Sheet.has_entries_of(self, written: Board, clues: Board) -> Bool {
+  clues.is_part_of(written) and every guess: Guess {
+    @entries.has(guess)
+      == (clues.has(guess.cell)
+        and clues.at(guess.cell) is none
+        and written.at(guess.cell) == guess.number)
+  }
+}
+
+spec fn Sheet.has_fair_notes(self, clues: Board) -> Bool {
+  @notes.all_distinct(note => note)
+    and every note in @notes { clues.is_open(note.cell, note.number) }
+}
+
 pub fn sheet_of(game: Game) -> Sheet {
+  claim result.notes == game.notes and result.has_entries_of(game.board, game.puzzle.clues)
+
   Sheet { entries: game.entries(), notes: game.notes, is_solved: game.board.is_solved() }
 }
 
 // Saved text may have been tampered with, so it's played back as moves, which a game can refuse.
 pub fn Sheet.played_on(self, take puzzle: Puzzle) -> Game {
   claim result.puzzle == puzzle
+  claim if @has_fair_notes(puzzle.clues) { result.notes == @notes }
+  claim every written: Board {
+    if @has_entries_of(written, puzzle.clues) { result.board == written }
+  }
 
+  spec given = puzzle
   var game = Game(puzzle)
-  for note in @notes { game.toggle_note(note) }
-  for entry in @entries { game.enter(entry) }
+  for at, note in @notes {
+    invariant game.puzzle == given and game.board == given.clues
+    invariant if @has_fair_notes(given.clues) { game.notes == @notes[..at] }
+
+    game.toggle_note(note)
+  }
+
+  for at, entry in @entries {
+    invariant game.puzzle == given and if @has_fair_notes(given.clues) { game.notes == @notes }
+    invariant every written: Board {
+      if @has_entries_of(written, given.clues) {
+        game.board.is_part_of(written)
+          and every done in @entries[..at] { game.board.at(done.cell) == done.number }
+      }
+    }
+
+    prove every written: Board {
+      if @has_entries_of(written, given.clues) { game.accepts(entry) }
+    } by {
+      prove @entries.has(entry)
+      board.has_room(given.clues, written, entry.cell, entry.number)
+    }
+
+    game.enter(entry)
+  }
+
+  prove every written: Board {
+    if @has_entries_of(written, given.clues) { game.board == written }
+  } by {
+    prove every cell: Cell {
+      if written.has(cell) and written.at(cell) is some(number) {
+        game.is_clue(cell) or @entries.has(Guess { cell, number })
+      }
+    }
+
+    board.same_cells(game.board, written)
+  }
+
   game
+}
+
+// A game that's saved comes back exactly.
+pub proof fn reads_back(game: Game) {
+  claim if sheet_of(game) returns sheet and sheet.played_on(game.puzzle) returns restored {
+    restored == game
+  }
 }
 
 pub data Progress {
