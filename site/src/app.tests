@@ -42,6 +42,22 @@ test "a larger pan is drawn larger" {
   tab = open_tab("/?shift=banquet-1")
   heights = List.filled_by(12, at => tab.bounding_box(css(".key:nth-child({at + 1}) .pan")).height)
   for at in 1..12 { expect heights[at - 1] < heights[at] }
+
+  // The handles differ, so it's the bodies whose widths are compared.
+  widths = List.filled_by(12, at => tab.bounding_box(css(".key:nth-child({at + 1}) .rim")).width)
+  for at in 1..12 { expect widths[at - 1] < widths[at] }
+}
+
+test "a timer is wound by its minute's share of the shift" {
+  tab = open_tab("/")
+  tab.click(cell("log", 0))
+  wound = List.filled_by(5, at => {
+    dashes = tab.attribute(css(".key:nth-child({at + 1}) .sweep"), "stroke-dasharray") else ""
+    dashes.cut(' ').0.to_float().map(length => length.to_fixed(0))
+  })
+
+  // The whole dial is 214 units around.
+  expect wound.filter_map(it => it) == ["43", "85", "128", "171", "214"]
 }
 
 test "undo and redo go a move at a time, and a move that changes nothing isn't one" {
@@ -67,6 +83,15 @@ test "notes are penciled in and out" {
   tab.click("Notes")
   fill(tab, "rack", 2, 2)
   expect tab.texts(css(".notes span")) == ["3"]
+}
+
+test "a note that couldn't show can't be written" {
+  tab = open_tab("/")
+  fill(tab, "rack", 0, 1)
+  tab.click("Notes")
+  expect tab.is_disabled("Note pan 2")
+  tab.click(cell("rack", 1))
+  expect tab.is_disabled("Note pan 1") and tab.is_enabled("Note pan 2")
 }
 
 test "pans that are out of order are marked" {

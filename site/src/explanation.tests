@@ -14,6 +14,24 @@ fn said(rack: Str, log: Str, washed: Str) -> List<Text> {
   of_step(shown, step).map(it => Text("{it.lead} {it.text}".trim())) + [conclusion(step)]
 }
 
+test "sorting says which rule leaves one answer" {
+  expect said("135 26 47", "1.. 24 67", "4273615")[0]
+    == "The log has each number once, and they grow to the right and downward. Of those that are left, only minute 3 leaves enough smaller ones to go before slot B, and enough larger ones to go after it."
+  expect said("13. .. ..", "1.. .. ..", ".......")[0]
+    == "The rack has each number once, and they grow to the right and downward. Pan 2 has to go somewhere, and no other blank slot could keep to that."
+  expect said("135 26 47", "135 24 67", "42736.5") == [
+    "Each pan is washed once, and only one is missing from the order.",
+    "So minute 6 washed pan 1.",
+  ]
+}
+
+test "a rewind from the top shelf has no bumps" {
+  expect said("135 26 47", "135 24 67", ".....15") == [
+    "Minute 5 filled slot C. That’s on the top shelf, so nothing was bumped, and pan 6 had just been washed.",
+    "So minute 5 washed pan 6.",
+  ]
+}
+
 test "a rewind names each bump, from the bottom up" {
   expect said("13. 2. ..", "135 24 67", "......5") == [
     "Minute 7 filled slot G. A pan is bumped by the largest smaller pan on the shelf above, and only one chain fits: pan G by pan E, and pan E by pan C. That makes pan C the one that was washed. The order says that it was pan 5.",
@@ -26,6 +44,18 @@ test "a replay names the pans that it uses" {
     "The order starts 4, 2. Put those pans away in turn, and the rack looks like this.",
     "So minute 2 filled slot D.",
   ]
+}
+
+// A sketch's pans, a shelf at a time.
+fn sketched(paragraph: Paragraph) -> Text {
+  drawing = paragraph.sketch else return "no sketch"
+  drawing.shelves.map(row => row.map(words.piece_name).join(" ")).join(" / ")
+}
+
+test "a replay stops at the minute that it's about, in words and in its sketch" {
+  paragraph = by_replaying(masked(order, "... .. ..", "... .. ..", "4273..."), 3)
+  expect paragraph.text.starts_with("The order starts 4, 2, 7. ")
+    and sketched(paragraph) == "2 7 / 4"
 }
 
 test "a trial lists the possibilities, and rules out the wrong one" {
@@ -42,6 +72,37 @@ test "a replay's clash sets what happens against what's written" {
   clash = replay.run(rising).clash else panic("no clash")
   expect of_replay(rising, clash)
     == "Then a replay shows that minute 2 filled slot B, which can’t be if minute 2 filled slot D."
+}
+
+// What's said against a guess, when the engine's objection to it is a replay.
+fn replayed_with(shown: Board, cell: Cell, number: Int) -> Paragraph {
+  clash = replay.run(shown.with_entry(cell, number)).clash else panic("no clash")
+  of_trial(shown, Trial { guess: Guess { cell, number }, objection: :replay(clash) })
+}
+
+test "a replay's clash names the number that's in the way, and sketches that minute" {
+  shown = masked(order, "... .. ..", ".3. .. ..", "4......")
+  paragraph = replayed_with(shown, Cell { grid: :order, index: 1 }, 6)
+  expect paragraph.text
+    == "Then a replay shows that minute 2 filled slot B, which can’t be if minute 3 filled slot B."
+  expect sketched(paragraph) == "4 6"
+}
+
+test "a replay that runs off the rack says in which minute" {
+  var shown = masked(order, "... .. ..", "... .. ..", ".......")
+  for index in 0..3 { shown.write(Cell { grid: :order, index }, index + 1) }
+  paragraph = replayed_with(shown, Cell { grid: :order, index: 3 }, 7)
+  expect paragraph.text == "Then in a replay, minute 4 fills a slot that the rack doesn’t have."
+  expect sketched(paragraph) == "1 2 3 7"
+}
+
+test "a dead end names the cell in which nothing fits, and not the guess's" {
+  guess = Guess { cell: Cell { grid: :rack, index: 2 }, number: 2 }
+  trial = Trial { guess, objection: :dead_end(Cell { grid: :rack, index: 1 }) }
+  expect of_trial(masked(order, "1.. .. ..", "... .. ..", "......."), trial) == Paragraph {
+    lead: "Suppose pan 2 ends up in slot C.",
+    text: "Then nothing fits in rack slot B.",
+  }
 }
 
 test "a breach says which way its pair has to go" {
@@ -92,6 +153,13 @@ test "a rewind's clash says what's wrong with the pan that comes off" {
     == "Then rewinding shows that minute 7 washed pan 3 or pan C. But the order says pan 1, which can’t be the same one."
 }
 
+test "two ways up that lift the same pan name it once" {
+  shown = masked(order, "135 .. ..", "... .. ..", "......5")
+  turn = Turn { minute: 7, shelves: shown.shelves(), outcome: :unclear }
+  expect of_rewind(shown, turn, [[1, 0, 0], [1, 1, 0]])
+    == "Then rewinding shows that minute 7 washed pan 3. But the order says pan 5."
+}
+
 test "a nudge names the cell and the way to it, but not its number" {
   for (rack, log, washed, expected) in [
     (
@@ -101,6 +169,12 @@ test "a nudge names the cell and the way to it, but not its number" {
       "One of the missing numbers fits nowhere but in rack slot D.",
     ),
     ("13. 2. ..", "135 24 67", "......5", "Rewind minute 7, and you’ll know rack slot C."),
+    (
+      "135 26 47",
+      "1.5 .. .7",
+      ".....15",
+      "Think about log slot E. Try each possibility, and see what goes wrong.",
+    ),
     (
       "1.. .. ..",
       "1.. .. ..",

@@ -22,7 +22,9 @@ test "the rewinding rack goes back a minute when the player has explained it" {
   fill(tab, "rack", 1, 3)
   expect sketched(tab, "rewinding") == "After minute 4: A 4 / C 5"
   expect ring(tab, "rewinding") == (some("152"), some("192"))
-  expect tab.count(css(".arrow")) == 0
+
+  // Finding that minute's pan is left to the player.
+  expect tab.count(css(".arrow")) == 0 and tab.count(css(".link-found")) == 0
 }
 
 test "a minute whose pan has no size yet is listed by its slot" {

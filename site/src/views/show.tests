@@ -37,6 +37,8 @@ test "a minute is played from the order, and paused in the middle of its bumps" 
   wait(10s)
   expect caption(tab) == "Pan 3 bumps pan 4, the first larger one on shelf 1."
   expect spots(tab) == ["0,0", "0,1", "1,0", "0.6,0.45", "1,1"]
+  expect tab.name_of(css(".pan-4")) == "Pan 4, bumped off shelf 1"
+  expect tab.name_of(css(".pan-2")) == "Pan 2, on shelf 2, place 1"
   tab.click("Next minute")
   wait(10s)
   expect caption(tab) == "Pan 5 finds nothing larger on shelf 3, and fills a new slot at minute 5."
