@@ -200,7 +200,6 @@ pub fn Board.shelves(self) -> Shelves {
 
   var shelves = Shelves()
   for index, slot in @slots {
-    invariant numbers_slots(shelves, @slots[..index])
     invariant if index == 0 {
       shelves.is_empty()
     } else {

@@ -91,7 +91,6 @@ pub fn of_order(order: [Int]) -> List<Beat> {
     invariant so_far.order == order[..at] and beats.size > 0 and beats[0] == Beat {}
     invariant is_pause(beats[beats.size - 1], so_far)
     invariant every beat in beats { is_faithful(beat, so_far) }
-    invariant every next in 1..beats.size { comes_next(beats[next - 1], beats[next]) }
 
     before = copy so_far
 
@@ -119,16 +118,11 @@ fn one_minute(before: Kitchen, after: Kitchen, pan: Int, route: Route) -> List<B
     Beat { minute, event: :washing(pan), rack: before.rack, log: before.log },
   ]
   for shelf, place in route {
-    invariant beats.size == shelf + 1
-      and beats[0].event == :washing(pan)
-      and beats[0].log == before.log
     invariant if shelf < route.size {
       next_shelf(beats[shelf].event) == shelf and beats[shelf].log == before.log
     } else {
       is_pause(beats[shelf], after)
     }
-
-    invariant every at in 1..beats.size { comes_next(beats[at - 1], beats[at]) }
 
     slot = Slot { shelf, place }
     landed = after.rack[shelf][place]

@@ -16,7 +16,7 @@ pub type Game {
     if @board.has(cell) and @puzzle.clues.at(cell) is some(clue) { @board.at(cell) == clue }
   }
 
-  // A note is kept once, so one toggle takes it away.
+  // A note is kept once, so one toggle takes it away, and it never disagrees with a clue.
   claim @notes.all_distinct(note => note)
   claim every note in @notes { @puzzle.clues.is_open(note.cell, note.number) }
 
@@ -113,9 +113,6 @@ pub fn Game.entries(self) -> List<Guess> {
       == (@board.has(guess.cell)
         and not @is_clue(guess.cell)
         and @board.at(guess.cell) == guess.number)
-  } by {
-    prove @puzzle.clues.blanks().has(guess.cell)
-      == (@board.has(guess.cell) and not @is_clue(guess.cell))
   }
 
   @puzzle.clues.blanks().filter_map(cell => Guess { cell, number: try @board.at(cell) })

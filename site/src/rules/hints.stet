@@ -114,7 +114,6 @@ pub fn steps(board: Board, skill: Skill) -> List<Step> {
     decreases filled.rack.count_of(none) + filled.log.count_of(none) + filled.order.count_of(none)
 
     proof takes_one_more(filled, board, taken, step, skill)
-    spec before = filled
     filled.write(step.cell, step.number)
     taken.push(step)
   }
@@ -143,11 +142,7 @@ fn with_every_step(board: Board, skill: Skill) -> Board {
   taken = steps(board, skill)
   for at, step in taken {
     invariant is_after(filled, board, taken[..at])
-    invariant every shift: Kitchen {
-      if explains(shift, board) { explains(shift, filled) }
-    }
 
-    prove is_sound(step, filled)
     filled.write(step.cell, step.number)
   }
 
@@ -180,7 +175,6 @@ pub fn first_untaken(clues: Board, skill: Skill, board: Board) -> (Step, Board)?
   taken = steps(clues, skill)
   for at, step in taken {
     invariant is_after(from, clues, taken[..at])
-    invariant every earlier in taken[..at] { board.at(earlier.cell) is not none }
 
     prove is_sound(step, from)
     if board.at(step.cell) is none { return (step, from) }
@@ -265,7 +259,6 @@ fn by_trials(board: Board, choice: Choice, skill: Skill) -> Step? {
 
   var trials = List<Trial>(), survivor: Guess? = none
   for at, guess in choice.answers {
-    invariant if survivor is some(kept) { choice.answers.has(kept) }
     invariant every shift: Kitchen {
       every tried in choice.answers[..at] {
         if explains(shift, board) and left_in(shift, board.slots, tried.cell) == tried.number {
@@ -298,6 +291,8 @@ fn objection_to(board: Board, guess: Guess, skill: Skill) -> Objection? {
   }
 
   survey = Survey(board.with_entry(guess.cell, guess.number))
+
+  // If the guess is true of a shift, that shift explains this board too, so nothing can object.
   prove every shift: Kitchen {
     if explains(shift, board) and left_in(shift, board.slots, guess.cell) == guess.number {
       explains(shift, survey.board)

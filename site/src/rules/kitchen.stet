@@ -73,8 +73,6 @@ pub fn Kitchen.wash(edit self, pan: Int) -> Route {
 
   prove every row in @log {
     every minute in row { minute <= @order.size }
-  } by {
-    prove copies(@log, minute) > 0
   }
 
   route = put_away(edit @rack, pan)

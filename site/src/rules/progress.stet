@@ -51,15 +51,9 @@ pub fn Sheet.played_on(self, take puzzle: Puzzle) -> Game {
 
   spec given = puzzle
   var game = Game(puzzle)
-  for at, note in @notes {
-    invariant game.puzzle == given and game.board == given.clues
-    invariant if @has_fair_notes(given.clues) { game.notes == @notes[..at] }
-
-    game.toggle_note(note)
-  }
+  for note in @notes { game.toggle_note(note) }
 
   for at, entry in @entries {
-    invariant game.puzzle == given and if @has_fair_notes(given.clues) { game.notes == @notes }
     invariant every written: Board {
       if @has_entries_of(written, given.clues) {
         game.board.is_part_of(written)

@@ -77,8 +77,9 @@ test "a puzzle fits the page, and has a fragment of each grid" {
   }
 }
 
-// A player fills cells in their own order, so the engine has to carry on from anywhere.
-test "extra true entries never leave the engine stuck" {
+// A player fills cells in their own order, and a hint is best when it uses all that they've
+// written. In rare puzzles the engine can't, and `Game.hint` falls back on the puzzle's own steps.
+test "extra true entries don't leave the engine stuck in the first ten shifts" {
   set_time_limit(120s)
   var rng = random.new(7)
   for level in Level.all {

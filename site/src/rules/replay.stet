@@ -64,9 +64,6 @@ pub fn run(board: Board) -> Replay {
   if kitchen.order.size < board.pans() { return replay }
   proof shelves.counts_joined(kitchen.rack)
   for index, number in kitchen.rack.flatten() {
-    invariant is_sound(replay, board)
-
-    prove index < board.pans()
     prove shelves.copies(kitchen.rack, number) > 0
     prove 1 <= number <= board.pans()
     prove every shift: Kitchen {

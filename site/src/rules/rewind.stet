@@ -4,7 +4,7 @@
 // which it ends the shift.
 import ./board { Board, Cell, numbers_slots }
 import ./kitchen { Kitchen }
-import ./shelves { Route, Shelves, Slot, ends_last, holds, is_on, is_stacked, length, was_bumped }
+import ./shelves { Route, Shelves, Slot, is_on, length, was_bumped }
 import ./survey { Survey, comes_before }
 import ./truth { explains, is_impossible, left_in }
 
@@ -133,8 +133,6 @@ fn outcome_of(survey: Survey, shelves: Shelves, minute: Int) -> Outcome {
     }
   } by {
     logged_route(shift, survey.board, shelves, minute, logged)
-    prove routes.has(shift.routes[minute - 1][..slot.shelf + 1])
-    prove routes.has(shift.routes[minute - 1])
   }
 
   prove every shift: Kitchen {
@@ -142,8 +140,6 @@ fn outcome_of(survey: Survey, shelves: Shelves, minute: Int) -> Outcome {
       size_of(shift, survey.board, shelves[0][route[0]])
         == left_in(shift, survey.board.slots, Cell { grid: :order, index: minute - 1 })
     }
-  } by {
-    logged_route(shift, survey.board, shelves, minute, logged)
   }
 
   match fitting {
@@ -175,7 +171,6 @@ fn routes_to(survey: Survey, shelves: Shelves, shelf: Int, place: Int) -> List<R
   var routes = List<Route>()
   for from in place..above.size {
     invariant has_ways(routes, survey.board, shelves, shelf, place, from)
-    invariant every route in routes { route.size == shelf + 1 and runs_through(route, shelves) }
 
     if from > place and not can_be_smaller(survey, above[from], pan) { break }
     if from + 1 < above.size and not can_be_smaller(survey, pan, above[from + 1]) { continue }

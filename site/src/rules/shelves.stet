@@ -108,6 +108,8 @@ pub fn put_away(edit rack: Shelves, pan: Int) -> Route {
   var held = pan, route = List<Int>()
   for shelf in 0..rack.size {
     invariant held == arriving(old rack, pan, route, shelf)
+
+    // Every shelf so far has followed the rule.
     invariant every upper in 0..shelf {
       bumps((old rack)[upper], rack[upper], arriving(old rack, pan, route, upper), route[upper])
     }
@@ -200,13 +202,8 @@ pub fn slots_of(shelves: Shelves) -> List<Slot> {
   for shelf, row in shelves {
     invariant slots.size == shelves[..shelf].sum(it => it.size) and is_reading_order(slots)
     invariant every slot in slots { is_on(shelves, slot) and slot.shelf < shelf }
-    invariant every slot: Slot {
-      if is_on(shelves, slot) and slot.shelf < shelf { slots.has(slot) }
-    }
 
     for place in 0..row.size {
-      invariant slots.size == shelves[..shelf].sum(it => it.size) + place
-        and is_reading_order(slots)
       invariant every slot: Slot {
         if is_on(shelves, slot) and (slot.shelf, slot.place) < (shelf, place) { slots.has(slot) }
       }

@@ -52,8 +52,6 @@ pub fn Survey.span(self, cell: Cell) -> Span {
 pub fn Survey.allows(self, cell: Cell, number: Int) -> Bool {
   claim every shift: Kitchen {
     if explains(shift, @board) and left_in(shift, @board.slots, cell) == number { result }
-  } by {
-    if @board.at(cell) is none { truth.is_unused(shift, @board, cell) }
   }
 
   if @board.at(cell) is some(held) { return held == number }
@@ -93,8 +91,6 @@ fn spans_of(board: Board, grid: Grid) -> List<Span> {
     none => Span { least: unused[0], most: unused[unused.size - 1] }
   })
 
-  prove are_sound(spans, board, grid)
-
   if grid != :order {
     raise_floors(edit spans, board, grid, unused)
     lower_ceilings(edit spans, board, grid, unused)
@@ -120,7 +116,6 @@ fn raise_floors(edit spans: [Span], board: Board, grid: Grid, unused: [Int]) {
     spec var counted = List<Int>()
     for other in 0..index {
       invariant counted.size == blanks and are_blanks(counted, board, grid, other)
-      invariant every at in counted { comes_before(slots[at], slot) }
       invariant every shift: Kitchen {
         if explains(shift, board) { floor < left_in(shift, slots, Cell { grid, index }) }
       }
@@ -163,7 +158,6 @@ fn lower_ceilings(edit spans: [Span], board: Board, grid: Grid, unused: [Int]) {
     spec var counted = List<Int>()
     for other in index + 1..slots.size {
       invariant counted.size == blanks and are_blanks(counted, board, grid, other)
-      invariant every at in counted { comes_before(slot, slots[at]) }
       invariant every shift: Kitchen {
         if explains(shift, board) { left_in(shift, slots, Cell { grid, index }) < ceiling }
       }

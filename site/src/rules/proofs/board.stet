@@ -41,5 +41,4 @@ proof fn shows_one(a: Board, first: Kitchen, b: Board, second: Kitchen) {
   claim a == b
 
   kitchen.order_decides(first, second)
-  prove a.rack == b.rack and a.log == b.log
 }

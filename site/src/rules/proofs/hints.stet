@@ -18,6 +18,4 @@ proof fn takes_one_more(filled: Board, start: Board, taken: [Step], step: Step, 
   } by {
     leads_to_one(other, filled, start, taken)
   }
-
-  prove every at in 0..=taken.size { (taken + [step])[..at] == taken[..at] }
 }

@@ -12,9 +12,6 @@ proof fn one_more_minute(
   require is_washed_in_turn(order, racks, routes) and racks.size == order.size + 1
   require is_increasing(racks[order.size]) and follows_the_rule(racks[order.size], rack, pan, route)
   claim is_washed_in_turn(order + [pan], racks + [rack], routes + [route])
-
-  unfold is_washed_in_turn(order, racks, routes)
-  unfold is_washed_in_turn(order + [pan], racks + [rack], routes + [route])
 }
 
 // The pan at position `at` of the order was put away by the rule, from one sorted rack to another.
@@ -22,14 +19,6 @@ pub proof fn Kitchen.recall(self, at: Int) {
   require 0 <= at < @order.size
   claim follows_the_rule(@racks[at], @racks[at + 1], @order[at], @routes[at])
   claim is_increasing(@racks[at]) and is_increasing(@racks[at + 1])
-
-  unfold is_washed_in_turn(@order, @racks, @routes)
-}
-
-pub proof fn Kitchen.starts_empty(self) {
-  claim @racks[0].is_empty()
-
-  unfold is_washed_in_turn(@order, @racks, @routes)
 }
 
 // Two shifts that start with the same pans go the same way for that long.
@@ -40,14 +29,9 @@ pub proof fn same_start(a: Kitchen, b: Kitchen, minutes: Int) {
   claim a.racks[minutes] == b.racks[minutes]
   claim every at in 0..minutes { a.routes[at] == b.routes[at] }
 
-  if minutes == 0 {
-    a.starts_empty()
-    b.starts_empty()
-  } else {
+  if minutes > 0 {
     last = minutes - 1
     same_start(a, b, last)
-    a.recall(last)
-    b.recall(last)
     shelves.rule_decides(
       a.racks[last],
       a.order[last],
@@ -87,8 +71,6 @@ pub proof fn order_decides(a: Kitchen, b: Kitchen) {
   } by {
     b.logs(minute)
   }
-
-  prove every shelf, row in a.log { b.log[shelf] == row }
 }
 
 // A rack has only the pans that have been washed by then.
@@ -97,13 +79,10 @@ proof fn Kitchen.has_only_washed(self, minutes: Int, pan: Int) {
   decreases minutes
   claim shelves.lacks(@racks[minutes], pan)
 
-  if minutes == 0 {
-    @starts_empty()
-  } else {
+  if minutes > 0 {
     at = minutes - 1
     @has_only_washed(at, pan)
     @recall(at)
-    shelves.adds_no_other(@racks[at], @racks[minutes], @order[at], @routes[at], pan)
   }
 }
 
@@ -123,7 +102,6 @@ pub proof fn Kitchen.orders_sizes(self, smaller_at: Int, larger_at: Int, minutes
   at = minutes - 1
   @orders_sizes(smaller_at, larger_at, at)
   @recall(at)
-  @has_only_washed(at, @order[at])
   shelves.next_size(
     @racks[at],
     @racks[minutes],

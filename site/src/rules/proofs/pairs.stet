@@ -32,10 +32,6 @@ proof fn shortcut_holds(shift: Kitchen, slots: List<Slot>, pair: Pair) {
   truth.reads(shift, slots, home(shift, slots, pair.kind.grid, pair.first + 1))
   if pair.kind == :minutes {
     at = pair.first - 1
-    truth.reads(shift, slots, Cell { grid: :order, index: at })
-    truth.reads(shift, slots, Cell { grid: :order, index: at + 1 })
-    shift.recall(at)
-    shift.recall(at + 1)
     shelves.next_pan(
       shift.racks[at],
       first,
@@ -46,8 +42,6 @@ proof fn shortcut_holds(shift: Kitchen, slots: List<Slot>, pair: Pair) {
       shift.racks[at + 2],
     )
   } else {
-    truth.reads(shift, slots, home(shift, slots, :order, pair.first))
-    truth.reads(shift, slots, home(shift, slots, :order, pair.first + 1))
     shift.orders_sizes(first - 1, second - 1, slots.size)
   }
 }

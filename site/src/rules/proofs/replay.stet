@@ -34,9 +34,6 @@ proof fn fills_alike(shift: Kitchen, board: Board, so_far: Kitchen, slot: Slot) 
   starts_alike(shift, board, so_far)
   truth.has_shape(shift, board.slots)
   shift.logs(so_far.order.size)
-  prove shelves.is_on(shift.rack, slot)
-  index = board.slots.find(slot) else never
-  truth.reads(shift, board.slots, Cell { grid: :log, index })
 }
 
 proof fn ends_alike(shift: Kitchen, board: Board, so_far: Kitchen, index: Int) {
@@ -46,7 +43,5 @@ proof fn ends_alike(shift: Kitchen, board: Board, so_far: Kitchen, index: Int) {
     == left_in(shift, board.slots, Cell { grid: :rack, index })
 
   starts_alike(shift, board, so_far)
-  truth.has_shape(shift, board.slots)
-  truth.reads(shift, board.slots, Cell { grid: :rack, index })
   shelves.flattens(board.slots, shift.rack, index)
 }

@@ -89,8 +89,9 @@ proof fn one_shelf_up(
       }
   }
 
-  unfold passes(shift, board, shelves, at, shelf, place)
   shift.recall(at)
+
+  // This is why rewinding looks for the largest smaller pan on the shelf above.
   if shelf > 0 {
     was_bumped(shift.racks[at], shift.racks[at + 1], shift.order[at], shift.routes[at], shelf)
   }
@@ -109,9 +110,6 @@ proof fn passes_above(
   claim if shift.routes[at][shelf - 1] == from {
     passes(shift, board, shelves, at, shelf - 1, from)
   }
-
-  unfold passes(shift, board, shelves, at, shelf, place)
-  unfold passes(shift, board, shelves, at, shelf - 1, from)
 }
 
 // The log names the end of the true route, which lifts the pan that was washed.
@@ -129,12 +127,7 @@ proof fn logged_route(shift: Kitchen, board: Board, shelves: Shelves, minute: In
   claim size_of(shift, board, shelves[0][route[0]])
     == left_in(shift, board.slots, Cell { grid: :order, index: minute - 1 })
 
-  at = minute - 1
-  truth.reads(shift, board.slots, logged)
-  truth.reads(shift, board.slots, Cell { grid: :order, index: at })
-  shift.recall(at)
-  ends_last(shift.racks[at], shift.racks[minute], shift.order[at], route)
-  unfold passes(shift, board, shelves, at, slot.shelf, slot.place)
+  shift.recall(minute - 1)
 }
 
 // Whether each pan on a route has moved up a shelf, and the top one has gone.
@@ -155,21 +148,12 @@ proof fn undoes(shift: Kitchen, board: Board, before: Shelves, after: Shelves, m
   require is_undone(before, after, shift.routes[minute - 1])
   claim names(shift, board, after, minute - 1)
 
-  at = minute - 1
-  shift.recall(at)
-  ends_last(shift.racks[at], shift.racks[minute], shift.order[at], shift.routes[at])
+  shift.recall(minute - 1)
 }
 
 proof fn names_the_last_rack(shift: Kitchen, board: Board, shelves: Shelves) {
   require explains(shift, board) and numbers_slots(shelves, board.slots)
   claim names(shift, board, shelves, board.pans())
-
-  truth.has_shape(shift, board.slots)
-  prove every index, slot in board.slots {
-    holds(shift.rack, slot, size_of(shift, board, index))
-  } by {
-    truth.reads(shift, board.slots, Cell { grid: :rack, index })
-  }
 
   prove every shelf, row in shift.rack {
     shelf < shelves.size and row.size <= shelves[shelf].size
@@ -206,10 +190,4 @@ spec fn ends_in_corner(route: Route, shelves: Shelves) -> Bool {
 proof fn starts_as_stack(board: Board, shelves: Shelves) {
   require numbers_slots(shelves, board.slots)
   claim is_stack(shelves, board)
-
-  unfold is_stacked(board.slots)
-  prove every shelf in 1..shelves.size { shelves[shelf].size <= shelves[shelf - 1].size } by {
-    last = board.slots[shelves[shelf][shelves[shelf].size - 1]]
-    prove any above in board.slots { above.shelf == shelf - 1 and above.place == last.place }
-  }
 }

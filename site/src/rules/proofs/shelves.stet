@@ -19,9 +19,6 @@ pub proof fn rule_decides(
       and route[shelf] == other_route[shelf]
       and (shelf == route.size - 1) == (shelf == other_route.size - 1)
   }
-
-  prove route == other_route
-  prove every shelf in 0..after.size { after[shelf] == other_after[shelf] }
 }
 
 pub proof fn has_one_slot(shelves: Shelves, a: Slot, b: Slot, number: Int) {
@@ -103,36 +100,6 @@ proof fn came_from(before: Shelves, after: Shelves, pan: Int, route: Route, shel
   }
 }
 
-pub proof fn adds_no_other(before: Shelves, after: Shelves, pan: Int, route: Route, other: Int) {
-  require is_increasing(before)
-    and follows_the_rule(before, after, pan, route)
-    and lacks(before, other)
-    and other != pan
-  claim lacks(after, other)
-
-  prove every shelf in 0..after.size { not is_on_shelf(after, shelf, other) } by {
-    came_from(before, after, pan, route, shelf, other)
-  }
-}
-
-// Each pan on a route is larger than those above it.
-proof fn bumped_grow(
-  before: Shelves,
-  after: Shelves,
-  pan: Int,
-  route: Route,
-  upper: Int,
-  lower: Int,
-) {
-  require follows_the_rule(before, after, pan, route) and 0 <= upper and lower < route.size
-  decreases max(lower, 0)
-  claim if upper < lower {
-    arriving(before, pan, route, upper) < arriving(before, pan, route, lower)
-  }
-
-  if upper < lower { bumped_grow(before, after, pan, route, upper, lower - 1) }
-}
-
 // The later of two consecutive sizes to arrive settles whether the larger is lower, for good.
 pub proof fn next_size(
   before: Shelves,
@@ -164,12 +131,10 @@ pub proof fn next_size(
     came_from(before, after, pan, route, b, size + 1)
     has_smaller_moved = a < route.size and size == arriving(before, pan, route, a)
     has_larger_moved = b < route.size and size + 1 == arriving(before, pan, route, b)
-    if has_smaller_moved and has_larger_moved {
-      bumped_grow(before, after, pan, route, b, a)
-    } else if has_smaller_moved {
+    if has_smaller_moved and not has_larger_moved {
       // It would have bumped the larger one.
       prove b != a
-    } else if has_larger_moved {
+    } else if has_larger_moved and not has_smaller_moved {
       // Whatever bumped it would have bumped the smaller one first.
       prove a != b - 1
     }
@@ -191,7 +156,6 @@ proof fn reads_on(slots: List<Slot>, shelves: Shelves, at: Int) {
     true
   }
 
-  prove is_on(shelves, slot)
   if slot.place > 0 {
     prove slots.has(Slot { ..slot, place: slot.place - 1 })
   } else if slot.shelf > 0 {
@@ -207,8 +171,6 @@ pub proof fn leaves_no_gaps(slots: List<Slot>, shelves: Shelves) {
   prove every slot in slots {
     slot.shelf == 0 or (slot.shelf > 0 and slots.has(Slot { ..slot, shelf: slot.shelf - 1 }))
   }
-
-  unfold is_stacked(slots)
 }
 
 pub proof fn counts_joined(shelves: Shelves) {
@@ -233,11 +195,6 @@ pub proof fn flattens(slots: List<Slot>, shelves: Shelves, at: Int) {
   }
 
   shelf = slots[at].shelf
-  prove shelves == shelves[..shelf] + [shelves[shelf]] + shelves[shelf + 1..]
-  prove joined
-    == shelves[..shelf].flat_map(row => row)
-      + shelves[shelf]
-      + shelves[shelf + 1..].flat_map(row => row)
   counts_joined(shelves[..shelf])
 }
 
@@ -252,26 +209,5 @@ pub proof fn was_bumped(before: Shelves, after: Shelves, pan: Int, route: Route,
   claim 0 <= place <= from < above.size and place < after[shelf].size
   claim every at, other in above {
     if at <= from { other < after[shelf][place] } else { other > after[shelf][place] }
-  }
-
-  prove after[shelf][place] == before[shelf - 1][from]
-  prove if from < length(before, shelf) { before[shelf][from] > before[shelf - 1][from] }
-}
-
-// The slot that a route fills is the last on its shelf, and no other slot is new.
-pub proof fn ends_last(before: Shelves, after: Shelves, pan: Int, route: Route) {
-  require follows_the_rule(before, after, pan, route)
-  claim every shelf in 0..after.size {
-    after[shelf].size == length(before, shelf) + Int(shelf == route.size - 1)
-  }
-
-  claim every shelf, place in route { 0 <= place < after[shelf].size }
-  claim after[0][route[0]] == pan
-  claim every shelf in 1..route.size {
-    after[shelf][route[shelf]] == before[shelf - 1][route[shelf - 1]]
-  }
-
-  claim every shelf, row in before {
-    every place, size in row { route.get(shelf) == place or after[shelf][place] == size }
   }
 }

@@ -24,16 +24,7 @@ proof fn has_enough(board: Board, grid: Grid, indexes: [Int], unused: [Int]) {
   pans = board.pans()
   blanks = indexes.map(index => -index)
   items = blanks + range_list(1, pans + 1)
-  prove every item in items {
-    if item <= 0 { indexes.has(-item) } else { item <= pans }
-  }
 
-  prove items.all_distinct(item => item)
-  prove every item in items {
-    0 <= place_for(item, board.entries(grid), unused) < pans + unused.size
-  }
-
-  prove items.all_distinct(item => place_for(item, board.entries(grid), unused))
   pigeonhole_in_range(
     items,
     item => place_for(item, board.entries(grid), unused),
@@ -99,13 +90,11 @@ proof fn leaves_smaller(shift: Kitchen, board: Board, cell: Cell, unused: [Int],
   require every index in earlier { comes_before(board.slots[index], board.slots[cell.index]) }
   claim earlier.size < unused.size and unused[earlier.size..].has(left_in(shift, board.slots, cell))
 
-  truth.is_unused(shift, board, cell)
   rank = unused.find(left_in(shift, board.slots, cell)) else never
   prove every index in earlier {
     unused[..rank].has(left_in(shift, board.slots, Cell { ..cell, index }))
   } by {
     truth.is_unused(shift, board, Cell { ..cell, index })
-    truth.increases(shift, board.slots, Cell { ..cell, index }, cell)
   }
 
   blanks_need_room(shift, board, cell.grid, earlier, unused[..rank])
@@ -121,13 +110,11 @@ proof fn leaves_larger(shift: Kitchen, board: Board, cell: Cell, unused: [Int], 
   claim later.size < unused.size
     and unused[..unused.size - later.size].has(left_in(shift, board.slots, cell))
 
-  truth.is_unused(shift, board, cell)
   rank = unused.find(left_in(shift, board.slots, cell)) else never
   prove every index in later {
     unused[rank + 1..].has(left_in(shift, board.slots, Cell { ..cell, index }))
   } by {
     truth.is_unused(shift, board, Cell { ..cell, index })
-    truth.increases(shift, board.slots, cell, Cell { ..cell, index })
   }
 
   blanks_need_room(shift, board, cell.grid, later, unused[rank + 1..])

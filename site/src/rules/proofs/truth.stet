@@ -5,8 +5,6 @@ pub proof fn has_shape(shift: Kitchen, slots: List<Slot>) {
   require fills(shift, slots)
   claim shift.order.size == slots.size and lists_slots_of(slots, shift.rack)
   claim every slot in slots { is_on(shift.rack, slot) and is_on(shift.log, slot) }
-
-  unfold fills(shift, slots)
 }
 
 pub proof fn reads(shift: Kitchen, slots: List<Slot>, cell: Cell) {
@@ -19,9 +17,6 @@ pub proof fn reads(shift: Kitchen, slots: List<Slot>, cell: Cell) {
     :log => shelves.holds(shift.log, slots[cell.index], number)
     :order => shift.order[cell.index] == number
   }
-
-  has_shape(shift, slots)
-  unfold left_in(shift, slots, cell)
 }
 
 pub proof fn is_in_range(shift: Kitchen, slots: List<Slot>, cell: Cell) {
@@ -30,11 +25,8 @@ pub proof fn is_in_range(shift: Kitchen, slots: List<Slot>, cell: Cell) {
   about fills(shift, slots), left_in(shift, slots, cell)
   claim 1 <= left_in(shift, slots, cell) <= slots.size
 
-  reads(shift, slots, cell)
-  unfold fills(shift, slots)
   number = left_in(shift, slots, cell)
   if cell.grid == :rack { prove copies(shift.rack, number) > 0 }
-  if cell.grid == :log { prove copies(shift.log, number) > 0 }
 }
 
 // No grid has a number twice.
@@ -43,15 +35,13 @@ pub proof fn is_once(shift: Kitchen, slots: List<Slot>, a: Cell, b: Cell) {
   claim if a.grid == b.grid and left_in(shift, slots, a) == left_in(shift, slots, b) { a == b }
 
   if a.grid != b.grid or left_in(shift, slots, a) != left_in(shift, slots, b) { return }
-  has_shape(shift, slots)
-  reads(shift, slots, a)
-  reads(shift, slots, b)
-  if a.grid == :rack {
-    shelves.has_one_slot(shift.rack, slots[a.index], slots[b.index], left_in(shift, slots, a))
-  }
-
-  if a.grid == :log {
-    shelves.has_one_slot(shift.log, slots[a.index], slots[b.index], left_in(shift, slots, a))
+  if a.grid != :order {
+    shelves.has_one_slot(
+      if a.grid == :rack { shift.rack } else { shift.log },
+      slots[a.index],
+      slots[b.index],
+      left_in(shift, slots, a),
+    )
   }
 }
 
@@ -88,8 +78,6 @@ pub proof fn increases(shift: Kitchen, slots: List<Slot>, a: Cell, b: Cell) {
   about fills(shift, slots), left_in(shift, slots, a), left_in(shift, slots, b)
   claim left_in(shift, slots, a) < left_in(shift, slots, b)
 
-  reads(shift, slots, a)
-  reads(shift, slots, b)
   shelves.grows(
     if a.grid == :rack { shift.rack } else { shift.log },
     slots[a.index],
@@ -105,10 +93,8 @@ pub proof fn is_unused(shift: Kitchen, board: Board, cell: Cell) {
   spec number = left_in(shift, board.slots, cell)
   claim 1 <= number <= board.pans() and not board.entries(cell.grid).has(some(number))
 
-  is_in_range(shift, board.slots, cell)
   if board.entries(cell.grid).find(some(number)) is some(index) {
     other = Cell { grid: cell.grid, index }
-    prove board.at(other) == number
     is_once(shift, board.slots, cell, other)
   }
 }
@@ -131,13 +117,4 @@ pub proof fn stays_explained(shift: Kitchen, board: Board, written: Board, cell:
 pub proof fn explains_what_shows(shift: Kitchen, board: Board) {
   require shows(board, shift)
   claim explains(shift, board)
-
-  unfold fills(shift, board.slots)
-  prove every at, pan in shift.order { board.order[at] == pan }
-  prove fills(shift, board.slots)
-  prove every cell: Cell {
-    if board.has(cell) { board.at(cell) == left_in(shift, board.slots, cell) }
-  } by {
-    reads(shift, board.slots, cell)
-  }
 }
