@@ -29,36 +29,61 @@ The brief left these choices open:
   than half given.
 - Writing a number that you've used elsewhere in that grid moves it. A clue can't be moved.
 - A puzzle is won when replaying your order gives your two grids. It then takes no more moves.
+- In rare puzzles, such as Dinner 9423, a right entry can hide the engine's way forward. The hint is
+  then the first of the puzzle's own steps that you haven't taken, and its sketches may leave out
+  some of your entries.
 - **Start over** also takes away a shift's tick. Undo brings it back, until you leave that shift.
 
 ## The rules that it keeps
 
 **Proved,** by `stet prove`, for any number of pans. A proof says nothing of a call that panics or
-never ends.
+never ends, except where it's said below that there's none.
+
+*The shift*
 
 - Washing a pan follows the dishwasher's rule on every shelf, and writes its minute in the slot that
-  was newly filled.
+  was newly filled. A washing order's rack and log are what washing its pans in turn leaves, and an
+  order can leave only one of each.
 - After any washing order, the rack and the log have the same shape, and both increase along rows
   and down columns. Each pan is on the rack once, and each minute is in the log once.
-- No grid of a board ever has a number twice, even in the middle of a game.
-- A board counts as solved only if it's full, and replaying its order gives both of its grids.
+- A board counts as solved exactly when it's full, and replaying its order gives both of its grids.
+- The replay's film starts in an empty kitchen, has every wash and bump in turn with the rack as it
+  then stood, and ends on both grids exactly. Playing and drawing that film are only tested.
+
+*Puzzles and hints*
+
 - Replaying a puzzle's solved order reproduces both of its grids exactly, and every clue agrees with
   that solution.
-- The hint engine's steps lead from a puzzle's clues to its whole solution. That holds because the
+- The hint engine is sound. Each step fills a blank, with the number that every washing order that
+  fits the board would put there.
+- The engine's steps lead from a puzzle's clues to its whole solution. That holds because the
   generator runs the engine for every clue that it removes, and keeps the clue if the engine fails.
-- No move erases, overwrites or moves a clue.
+- So a puzzle has exactly one answer.
+- There's a hint until the puzzle is solved. It points out a wrong entry if there's one, and is
+  otherwise a step of the engine that fills a blank rightly, and needs only numbers that are on the
+  board. Finding it always ends, and never panics, short of running out of stack or memory. Its words
+  and sketches are only tested.
+- If some washing order fits the board, no cell is found out of order, and neither scratch rack finds
+  a clash. That wrong entries *are* found by those is only tested.
 
-**Checked on every call.** A hint is compared with the solution before it's shown, and one that
-disagreed would be an error and not a hint.
+*Moves*
+
+- No grid of a board ever has a number twice, even in the middle of a game.
+- No move changes the puzzle, or erases, overwrites or moves a clue. A number is refused only if it's
+  out of range, or would disturb a clue.
+- Writing changes just its cell, and the cell that had that number. Erasing takes just the cell's
+  number, or else its notes. A note changes no other note, and no number.
+- The sheet that's saved for a game gives back exactly that game, on the same puzzle. Storing it is
+  only tested.
+
+The proofs stop at site/src/rules. That the page passes them the right game, cell and number, and
+shows their answers, is only tested.
 
 **Only tested.**
 
-- The engine's reasoning is sound. That's tried on every board of four pans, and on random boards of
-  up to twelve.
-- A puzzle has only one solution. That follows if the engine is sound, and is counted by brute force
-  for 95 puzzles.
-- The engine can carry on from any correct entries, in whatever order they were made.
-- The generator finishes, and its puzzles fit the page.
+- Every one of the 39,996 shifts gets a puzzle, which fits the page and is the one that it has always
+  been. That's a native build. The page's own script is compared for the first and last of each level.
+- A puzzle has a fragment of each grid, which is checked as it's made.
 - Everything that's drawn, said, heard or saved: the hints' words and sketches, the replay, the keys,
   Undo, links, and two tabs at once. Nobody has listened to the sound, and the tests only check when
   it's played.
@@ -72,13 +97,15 @@ Stet's pages are experimental, and this one has only been tried in Chromium.
 | rules/shelves, kitchen, board | The bumping rule, a shift, and the three grids |
 | rules/survey, rewind, replay, pairs | The four ways to reason about a partly filled board |
 | rules/hints, puzzle, game | The hint engine, the generator, and a player's moves |
+| rules/truth, rules/proofs/ | What sound reasoning means, and the lemmas. None of it is in the page |
 | rules/film, sketch, cursor, progress | The replay's beats, the diagrams, the arrow keys, and what's saved |
 | session, keyboard, projector, sound | The page's state |
 | explanation, words | What the hints and the captions say |
 | views/ | The HTML and SVG, each file with its own styles |
 
 Saved games and links name a puzzle only by its level and number. So a change to the generator, or
-to what the engine can deduce, changes people's puzzles, and a test pins the first of each level.
+to what the engine can deduce, changes people's puzzles. site/test/shifts.sh pins them all, by a
+digest for each level that census/main.stet works out.
 
 The page uses Stet's look, icons, dialog, tabs, toasts, tooltips, shortcuts and undo. It leaves out
 extra/data_table and its grid, which are for rows of records with columns, where these grids are
