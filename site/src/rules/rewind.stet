@@ -175,7 +175,13 @@ fn routes_to(survey: Survey, shelves: Shelves, shelf: Int, place: Int) -> List<R
     if from > place and not can_be_smaller(survey, above[from], pan) { break }
     if from + 1 < above.size and not can_be_smaller(survey, pan, above[from + 1]) { continue }
     ways = routes_to(survey, shelves, shelf - 1, from)
-    routes.append(ways.map(way => way + [place]))
+    spec earlier = routes
+    for done, way in ways {
+      invariant routes == earlier + ways[..done].map(it => it + [place])
+
+      routes.push(way + [place])
+    }
+
     prove every shift: Kitchen {
       every at, route in shift.routes {
         if passes(shift, survey.board, shelves, at, shelf, place)
