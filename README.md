@@ -61,16 +61,16 @@ never ends, except where it's said below that there's none.
 - So a puzzle has exactly one answer.
 - There's a hint until the puzzle is solved. It points out a wrong entry if there's one, and is
   otherwise a step of the engine that fills a blank rightly, and needs only numbers that are on the
-  board. Finding it always ends, and never panics, short of running out of stack or memory. Its words
-  and sketches are only tested.
-- If some washing order fits the board, no cell is found out of order, and neither scratch rack finds
-  a clash. That wrong entries *are* found by those is only tested.
+  board. Finding it always ends, and never panics, short of running out of stack or memory. Its
+  words and sketches are only tested.
+- If some washing order fits the board, no cell is found out of order, and neither scratch rack
+  finds a clash. That they do notice wrong entries is only tested.
 
 *Moves*
 
 - No grid of a board ever has a number twice, even in the middle of a game.
-- No move changes the puzzle, or erases, overwrites or moves a clue. A number is refused only if it's
-  out of range, or would disturb a clue.
+- No move changes the puzzle, or erases, overwrites or moves a clue. The rules refuse a number only
+  if it or its cell is out of range, or it would disturb a clue.
 - Writing changes just its cell, and the cell that had that number. Erasing takes just the cell's
   number, or else its notes. A note changes no other note, and no number.
 - The sheet that's saved for a game gives back exactly that game, on the same puzzle. Storing it is
@@ -81,12 +81,13 @@ shows their answers, is only tested.
 
 **Only tested.**
 
-- Every one of the 39,996 shifts gets a puzzle, which fits the page and is the one that it has always
-  been. That's a native build. The page's own script is compared for the first and last of each level.
+- Every one of the 39,996 shifts gets a puzzle, which fits the page and is the one that it has
+  always been. That's a native build. The page's own script is compared for the first and last of
+  each level.
 - A puzzle has a fragment of each grid, which is checked as it's made.
-- Everything that's drawn, said, heard or saved: the hints' words and sketches, the replay, the keys,
-  Undo, links, and two tabs at once. Nobody has listened to the sound, and the tests only check when
-  it's played.
+- Everything that's drawn, said, heard or saved: the hints' words and sketches, the replay, the
+  keys, Undo, links, and two tabs at once. Nobody has listened to the sound, and the tests only
+  check when it's played.
 
 Stet's pages are experimental, and this one has only been tried in Chromium.
 
