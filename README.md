@@ -82,7 +82,7 @@ shows their answers, is only tested.
 **Only tested.**
 
 - Every one of the 39,996 shifts gets a puzzle, which fits the page and is the one that it has
-  always been. That's a native build. The page's own script is compared for the first and last of
+  always been. That's a native build. The page's own script is compared for the last shift of
   each level.
 - A puzzle has a fragment of each grid, which is checked as it's made.
 - Everything that's drawn, said, heard or saved: the hints' words and sketches, the replay, the
