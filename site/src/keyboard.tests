@@ -50,6 +50,24 @@ test "a pause or another move parts two digits" {
   expect drawn(tab, "rack").starts_with("1 2 8 ")
 }
 
+// In the first banquet, pan 12 is a clue in the order, so it can't be written there.
+test "two digits that are refused leave Redo as it was" {
+  tab = open_tab("/?shift=banquet-1")
+  tab.click(cell("order", 0))
+  for key in ["1", "right", "6", "ctrl+z", "1", "2"] { tab.press(key) }
+  expect drawn(tab, "order").starts_with("1 . . 2 ")
+  tab.click("Redo")
+  expect drawn(tab, "order").starts_with("1 6 . 2 ")
+}
+
+test "switching between notes and ink parts two digits" {
+  tab = open_tab("/?shift=banquet-1")
+  for key in ["n", "1", "n", "2"] { tab.press(key) }
+  expect drawn(tab, "rack").starts_with("2 . 8 ")
+  tab.click("Erase")
+  expect tab.is_visible("Rack slot A: maybe 1")
+}
+
 test "typing a shift's number writes nothing on the board" {
   tab = open_tab("/")
   tab.press_in("Shift", "1")
