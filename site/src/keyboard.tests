@@ -1,4 +1,5 @@
-import test_tabs { open_tab, wait }
+import random
+import test_tabs { BrowserTab, css, open_tab, wait }
 import ./helpers { cell, drawn }
 
 with test_tabs
@@ -66,6 +67,36 @@ test "switching between notes and ink parts two digits" {
   expect drawn(tab, "rack").starts_with("2 . 8 ")
   tab.click("Erase")
   expect tab.is_visible("Rack slot A: maybe 1")
+}
+
+// The order's cells, and which of Undo and Redo have a move to offer.
+fn state_of(tab: BrowserTab) -> (List<Text>, Bool, Bool) {
+  cells = List.filled_by(3, index => tab.name_of(cell("order", index)))
+  (cells, tab.is_enabled("Undo"), tab.is_enabled("Redo"))
+}
+
+// The second banquet's order starts with five blanks, and refuses pans 2, 3 and 12.
+test "typing a number does just what its button on the pad does" {
+  set_time_limit(120s)
+  typist = open_tab("/?shift=banquet-2", browser: "typist")
+  clicker = open_tab("/?shift=banquet-2", browser: "clicker")
+  for tab in [typist, clicker] { tab.click(cell("order", 0)) }
+  var rng = random.new(1), needs_pause = false
+  for _ in 0..300 {
+    number = [1, 2, 4, 10, 11, 12][rng.below(6)]
+    other = ["Notes", "Erase", "Undo", "Undo", "Redo", cell("order", rng.below(3))][rng.below(6)]
+    if rng.chance(0.5) {
+      if needs_pause { wait(1s) }
+      for digit in "{number}".chars { typist.press("{digit}") }
+      button = css(".key:nth-child({number})")
+      if clicker.is_enabled(button) { clicker.click(button) }
+      needs_pause = number == 1
+    } else if clicker.is_enabled(other) {
+      for tab in [typist, clicker] { tab.click(other) }
+    }
+
+    expect state_of(typist) == state_of(clicker)
+  }
 }
 
 test "typing a shift's number writes nothing on the board" {
