@@ -2,7 +2,7 @@
 import widgets/shortcuts { Command, Listener }
 import ./rules/board { Cell }
 import ./rules/cursor { Direction }
-import ./session
+import ./session { Checkpoint }
 import ./views/play
 
 pub type Action = move(Direction) | erase | notes | hint | undo | redo
@@ -49,7 +49,7 @@ fn run(action: Action) {
 }
 
 // A 1 that may turn out to be the start of 10, 11 or 12. `moves` is the count just after it.
-data LeadingOne { cell: Cell, time: F64, moves: Int, was_written: Bool }
+data LeadingOne { cell: Cell, is_note: Bool, time: F64, moves: Int, before: Checkpoint }
 
 const second_digit_ms = 900.0
 
@@ -59,20 +59,24 @@ var leading_one: LeadingOne? = none
 // plain 1 feel slow.
 fn type_digit(digit: Int, time: F64) {
   if @leading_one.take() is some(one) and goes_on(one, digit, time) {
-    if one.was_written { session.undo() }
+    session.go_back_to(one.before)
     return session.write(10 + digit)
   }
 
-  before = session.moves
-  session.write(digit)
-  if digit == 1 {
-    moves = session.moves
-    @leading_one = LeadingOne { cell: session.selected, time, moves, was_written: moves != before }
+  if digit != 1 { return session.write(digit) }
+  before = session.checkpoint()
+  session.write(1)
+  @leading_one = LeadingOne {
+    cell: session.selected,
+    is_note: session.is_noting,
+    time,
+    moves: session.moves,
+    before,
   }
 }
 
 fn goes_on(one: LeadingOne, digit: Int, time: F64) -> Bool {
   10 + digit <= session.game.board.pans()
     and time - one.time < second_digit_ms
-    and (one.cell, one.moves) == (session.selected, session.moves)
+    and (one.cell, one.is_note, one.moves) == (session.selected, session.is_noting, session.moves)
 }

@@ -150,6 +150,19 @@ pub fn redo() {
   if @can_redo and @history.redo(edit @game) { changed() }
 }
 
+// A game, with everything that Undo and Redo could make of it.
+pub type Checkpoint { game: Game, history: History<Game> }
+
+pub fn checkpoint() -> Checkpoint { Checkpoint { game: @game, history: @history } }
+
+// Unlike Undo, this leaves no trace of the moves since then.
+pub fn go_back_to(earlier: Checkpoint) {
+  if earlier.game == @game { return }
+  @game = earlier.game
+  @history = earlier.history
+  changed()
+}
+
 fn changed() {
   @has_just_won = @is_solved
   close_hint()
