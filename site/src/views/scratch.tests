@@ -55,3 +55,13 @@ test "the replaying rack follows the order up to its first blank, or its first c
   expect sketched(tab, "replaying") == "After minute 2: 2 / 5"
   expect tab.has_text(css("#replaying"), "one of your entries is wrong")
 }
+
+// In the first banquet, slots D and G have blanks below them, which can only have filled later.
+test "the rewinding rack says when a minute can't have filled its slot" {
+  tab = open_tab("/?shift=banquet-1")
+  for index in [3, 6] {
+    fill(tab, "log", index, 12)
+    expect tab.texts(css("#rewinding .scratch p"))
+      == ["After minute 12. It can’t have filled the ringed slot, so one of your entries is wrong."]
+  }
+}
