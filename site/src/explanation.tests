@@ -155,7 +155,7 @@ test "a rewind's clash says what's wrong with the pan that comes off" {
 
 test "two ways up that lift the same pan name it once" {
   shown = masked(order, "135 .. ..", "... .. ..", "......5")
-  turn = Turn { minute: 7, shelves: shown.shelves(), outcome: :unclear }
+  turn = Turn { minute: 7, shelves: shown.shelves(), outcome: :unclear([[1, 0, 0], [1, 1, 0]]) }
   expect of_rewind(shown, turn, [[1, 0, 0], [1, 1, 0]])
     == "Then rewinding shows that minute 7 washed pan 3. But the order says pan 5."
 }

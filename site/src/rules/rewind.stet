@@ -13,8 +13,8 @@ part proofs/rewind
 pub type Outcome =
   // The log doesn't say which slot filled in this minute.
   | unlogged
-  // The pans' sizes leave more than one way back up.
-  | unclear
+  // The pans' sizes leave these ways back up.
+  | unclear(List<Route>)
   // Just one route agrees with the washing order.
   | lifts(Route)
   // These are the ways back up, and the washing order agrees with none of them.
@@ -31,6 +31,7 @@ pub fn Turn.lifted(self, route: Route) -> Cell {
 pub fn Turn.washed(self) -> Cell { Cell { grid: :order, index: @minute - 1 } }
 
 // A clash happens only on a board that's wrong, and a route is the one that the minute really took.
+// A player who's left to choose has at least two ways up to choose from.
 pub spec fn is_sound(turn: Turn, board: Board) -> Bool {
   1 <= turn.minute <= board.pans() and match turn.outcome {
     :clashes(_) => is_impossible(board)
@@ -49,7 +50,8 @@ pub spec fn is_sound(turn: Turn, board: Board) -> Bool {
           }
         }
     }
-    else => true
+    :unclear(ways) => ways.size >= 2 and every way in ways { ends_in_corner(way, turn.shelves) }
+    :unlogged => true
   }
 }
 
@@ -123,7 +125,7 @@ fn outcome_of(survey: Survey, shelves: Shelves, minute: Int) -> Outcome {
   // Only a log that's unfinished and wrong can name a slot that other pans still lean on.
   is_corner = slot.place == shelves[slot.shelf].size - 1
     and slot.place >= (shelves.get(slot.shelf + 1)?.size else 0)
-  if not is_corner { return :unclear }
+  if not is_corner { return :unclear([]) }
 
   routes = routes_to(survey, shelves, slot.shelf, slot.place)
   fitting = routes.filter(route => can_be_washed(survey, shelves[0][route[0]], minute))
@@ -145,7 +147,7 @@ fn outcome_of(survey: Survey, shelves: Shelves, minute: Int) -> Outcome {
   match fitting {
     [route] => :lifts(route)
     [] if not routes.is_empty() => :clashes(routes)
-    else => :unclear
+    else => :unclear(fitting)
   }
 }
 

@@ -13,11 +13,11 @@ test "rewinding stops where the log runs out" {
 
 test "a pan of unknown size can climb, if there's only one way up" {
   expect outcomes("..5 .6 ..", "... .. .7", ".......")[0] == :lifts([2, 1, 1])
-  expect outcomes("... .. ..", "... .. .7", ".......") == [:unclear]
+  expect outcomes("... .. ..", "... .. .7", ".......") == [:unclear([[1, 1, 1], [2, 1, 1]])]
 }
 
 test "the order can choose between two ways up" {
-  expect outcomes(".3. .. ..", "... .. .7", ".......") == [:unclear]
+  expect outcomes(".3. .. ..", "... .. .7", ".......") == [:unclear([[1, 1, 1], [2, 1, 1]])]
   expect outcomes(".3. .. ..", "... .. .7", "......5")[0] == :lifts([2, 1, 1])
 }
 
@@ -33,7 +33,7 @@ test "an order that disagrees is a clash" {
 test "a last minute that isn't in a corner can't be undone" {
   board = masked(order, "135 26 47", "... .. ..", ".......")
   for index in [0, 1, 4, 5] {
-    expect turns(Survey(board.with_entry(Cell { grid: :log, index }, 7)))[0].outcome == :unclear
+    expect turns(Survey(board.with_entry(Cell { grid: :log, index }, 7)))[0].outcome == :unclear([])
   }
 }
 
