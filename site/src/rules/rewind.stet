@@ -13,6 +13,8 @@ part proofs/rewind
 pub type Outcome =
   // The log doesn't say which slot filled in this minute.
   | unlogged
+  // The slot that the log names isn't a corner, or the pans' sizes leave no way back up from it.
+  | blocked
   // The pans' sizes leave these ways back up.
   | unclear(List<Route>)
   // Just one route agrees with the washing order.
@@ -30,11 +32,11 @@ pub fn Turn.lifted(self, route: Route) -> Cell {
 
 pub fn Turn.washed(self) -> Cell { Cell { grid: :order, index: @minute - 1 } }
 
-// A clash happens only on a board that's wrong, and a route is the one that the minute really took.
-// A player who's left to choose has at least two ways up to choose from.
+// A block or a clash happens only on a board that's wrong, and a route is the one that the minute
+// really took. A player who's left to choose has at least two ways up to choose from.
 pub spec fn is_sound(turn: Turn, board: Board) -> Bool {
   1 <= turn.minute <= board.pans() and match turn.outcome {
-    :clashes(_) => is_impossible(board)
+    :blocked | :clashes(_) => is_impossible(board)
     :lifts(route) => {
       route.size > 0
         and turn.shelves.size > 0
@@ -125,7 +127,13 @@ fn outcome_of(survey: Survey, shelves: Shelves, minute: Int) -> Outcome {
   // Only a log that's unfinished and wrong can name a slot that other pans still lean on.
   is_corner = slot.place == shelves[slot.shelf].size - 1
     and slot.place >= (shelves.get(slot.shelf + 1)?.size else 0)
-  if not is_corner { return :unclear([]) }
+  prove every shift: Kitchen {
+    if explains(shift, survey.board) { is_corner }
+  } by {
+    logged_corner(shift, survey.board, shelves, minute, logged)
+  }
+
+  if not is_corner { return :blocked }
 
   routes = routes_to(survey, shelves, slot.shelf, slot.place)
   fitting = routes.filter(route => can_be_washed(survey, shelves[0][route[0]], minute))
@@ -146,7 +154,8 @@ fn outcome_of(survey: Survey, shelves: Shelves, minute: Int) -> Outcome {
 
   match fitting {
     [route] => :lifts(route)
-    [] if not routes.is_empty() => :clashes(routes)
+    [] if routes.is_empty() => :blocked
+    [] => :clashes(routes)
     else => :unclear(fitting)
   }
 }

@@ -33,7 +33,7 @@ test "an order that disagrees is a clash" {
 test "a last minute that isn't in a corner can't be undone" {
   board = masked(order, "135 26 47", "... .. ..", ".......")
   for index in [0, 1, 4, 5] {
-    expect turns(Survey(board.with_entry(Cell { grid: :log, index }, 7)))[0].outcome == :unclear([])
+    expect turns(Survey(board.with_entry(Cell { grid: :log, index }, 7)))[0].outcome == :blocked
   }
 }
 
@@ -60,7 +60,7 @@ test "finished grids rewind to the whole order" (pans: Pans, seed: Int) {
 test "part of a true board never clashes, or lifts the wrong pan" (pans: Pans, seed: Int) {
   (whole, shown) = random_boards(pans, seed)
   for turn in turns(Survey(shown)) {
-    expect turn.outcome is not :clashes(_)
+    expect turn.outcome is not :blocked | :clashes(_)
     if turn.outcome is :lifts(route) {
       expect whole.at(turn.lifted(route)) == whole.at(turn.washed())
     }

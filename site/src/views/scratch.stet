@@ -33,8 +33,10 @@ pub view Rewinding(board: Board) {
 fn prompt(turn: Turn) -> Text {
   match turn.outcome {
     :unlogged => "Which slot did it fill? Write {turn.minute} in the log to rewind it."
+    :blocked => "It can’t have filled the ringed slot, so one of your entries is wrong."
     :clashes(_) => "Rewinding it doesn’t agree with the order, so one of your entries is wrong."
-    else => "It filled the ringed slot. Trace the bumps back up to find the pan that it washed."
+    :unclear(_) | :lifts(_) =>
+      "It filled the ringed slot. Trace the bumps back up to find the pan that it washed."
   }
 }
 

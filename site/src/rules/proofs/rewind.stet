@@ -130,6 +130,18 @@ proof fn logged_route(shift: Kitchen, board: Board, shelves: Shelves, minute: In
   shift.recall(minute - 1)
 }
 
+// The slot that has just filled has no pan right of it or below it.
+proof fn logged_corner(shift: Kitchen, board: Board, shelves: Shelves, minute: Int, logged: Cell) {
+  require explains(shift, board) and 1 <= minute and names(shift, board, shelves, minute)
+  require logged.grid == :log and board.has(logged) and board.at(logged) == minute
+
+  spec slot = board.slots[logged.index]
+  claim length(shelves, slot.shelf + 1) <= slot.place == length(shelves, slot.shelf) - 1
+
+  logged_route(shift, board, shelves, minute, logged)
+  shift.recall(minute - 1)
+}
+
 // Whether each pan on a route has moved up a shelf, and the top one has gone.
 spec fn is_undone(before: Shelves, after: Shelves, route: Route) -> Bool {
   after.size == before.size and every shelf, row in after {
