@@ -99,6 +99,15 @@ test "the game goes on when nothing can be saved" {
   expect drawn(tab, "rack") == "1 . . 4 5"
 }
 
+// A browser that's killed may forget its last minute of saves, in every area but `:unsent`.
+test "work outlasts a browser that's killed" {
+  tab = open_tab("/")
+  fill(tab, "rack", 0, 1)
+  for key in tab.stored_keys(:local) { tab.store(:local, key, none, is_heard: false) }
+  tab.reload()
+  expect drawn(tab, "rack") == "1 . . 4 ."
+}
+
 test "storage that can't be read is a fresh start" {
   tab = open_tab("/")
   tab.store(:local, "dishwashers-rack", "not json")
