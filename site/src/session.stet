@@ -8,7 +8,12 @@ import ./rules/progress { Progress, Shift, ShiftNumber, sheet_of }
 import ./rules/puzzle
 import ./rules/survey
 
-live saved = storage.slot("dishwashers-rack", Progress {}, on.outside_change: catch_up())
+// Only `:unsent` outlasts a browser that's killed. Earlier versions of the page save in `:local`.
+live earlier = storage.slot("dishwashers-rack", Progress {})
+
+live saved =
+  storage.slot("dishwashers-rack", @earlier.value, area: :unsent, on.outside_change: catch_up())
+
 pub live progress = @saved.value
 
 pub var shift = first_shift()
@@ -51,6 +56,15 @@ task remember_shift {
   current = copy @shift
   router.replace("?shift={current.name()}")
   @saved.change(it => it.visit(current))
+}
+
+// An earlier version may still be open in another tab.
+task take_in_earlier_work {
+  restart on @earlier.value
+
+  sheets = copy @earlier.value.sheets
+  @saved.change(it => it.take_in(sheets))
+  catch_up()
 }
 
 pub fn open(take wanted: Shift) {
@@ -156,10 +170,10 @@ pub type Checkpoint { game: Game, history: History<Game> }
 pub fn checkpoint() -> Checkpoint { Checkpoint { game: @game, history: @history } }
 
 // Unlike Undo, this leaves no trace of the moves since then.
-pub fn go_back_to(earlier: Checkpoint) {
-  if earlier.game == @game { return }
-  @game = earlier.game
-  @history = earlier.history
+pub fn go_back_to(before: Checkpoint) {
+  if before.game == @game { return }
+  @game = before.game
+  @history = before.history
   changed()
 }
 

@@ -1,4 +1,4 @@
-import test_tabs { open_tab, wait }
+import test_tabs { TabStorageArea, open_blank_tab, open_tab, wait }
 import ./helpers { drawn, fill }
 
 with test_tabs
@@ -111,6 +111,7 @@ test "work outlasts a browser that's killed" {
 test "storage that can't be read is a fresh start" {
   tab = open_tab("/")
   tab.store(:local, "dishwashers-rack", "not json")
+  tab.store(:unsent, "dishwashers-rack", "not json")
   tab.reload()
   expect drawn(tab, "rack") == ". . . 4 ."
 }
@@ -130,13 +131,40 @@ test "a link to the last shift of each level opens the puzzle that it always has
   }
 }
 
-test "work that the first version of the page saved still opens" {
-  tab = open_tab("/")
-  tab.store(
-    :local,
-    "dishwashers-rack",
-    `{"level":"lunch","numbers":{"lunch":12},"sheets":{"lunch-12":{"entries":[{"cell":{"grid":"rack","index":0},"number":1}],"notes":[{"cell":{"grid":"log","index":1},"number":2}],"is_solved":false}}}`,
+test "work that the first version of the page saved still opens, as does this version's" {
+  text = `{"level":"lunch","numbers":{"lunch":12},"sheets":{"lunch-12":{"entries":[{"cell":{"grid":"rack","index":0},"number":1}],"notes":[{"cell":{"grid":"log","index":1},"number":2}],"is_solved":false}}}`
+  for area in [TabStorageArea.local, TabStorageArea.unsent] {
+    tab = open_blank_tab(browser: area.name)
+
+    // A test can't store in `:unsent` until the page has been opened.
+    if area == :unsent { tab.visit("/") }
+    tab.store(area, "dishwashers-rack", text)
+    tab.visit("/")
+    expect drawn(tab, "rack") == "1 . . . . . 4" and tab.is_visible("Log slot B: maybe 2")
+  }
+}
+
+// What the first version of the page saves for one pan in rack slot A of the first breakfast.
+fn saved_earlier(pan: Int) -> Text {
+  `{"sheets":{"breakfast-1":{"entries":[{"cell":{"grid":"rack","index":0},"number":PAN}]}}}`.replace(
+    "PAN",
+    "{pan}",
   )
+}
+
+test "the first version's work is taken in whenever it changes, and only then" {
+  tab = open_blank_tab()
+  tab.store(:local, "dishwashers-rack", saved_earlier(1))
   tab.visit("/")
-  expect drawn(tab, "rack") == "1 . . . . . 4" and tab.is_visible("Log slot B: maybe 2")
+  fill(tab, "rack", 4, 5)
+  tab.reload()
+  expect drawn(tab, "rack") == "1 . . 4 5"
+
+  // That version is still open in another tab.
+  tab.store(:local, "dishwashers-rack", saved_earlier(2))
+  wait(1s)
+  expect drawn(tab, "rack") == "2 . . 4 ."
+  tab.store(:local, "dishwashers-rack", saved_earlier(3), is_heard: false)
+  tab.reload()
+  expect drawn(tab, "rack") == "3 . . 4 ."
 }

@@ -98,6 +98,8 @@ pub data Progress {
   // The shift that was last open at each level, by the level's name.
   numbers: Map<Text, ShiftNumber> = Map(),
   sheets: Map<Text, Sheet> = Map(),
+  // The sheets that an earlier version of the page had saved, when they were last taken in.
+  taken_in: Map<Text, Sheet> = Map(),
 }
 
 pub Progress is Json
@@ -112,6 +114,21 @@ pub fn Progress.visit(edit self, shift: Shift) {
 }
 
 pub fn Progress.sheet(self, shift: Shift) -> Sheet { @sheets.get(shift.name()) else Sheet {} }
+
+// Takes each sheet that an earlier version of the page has changed, and leaves the others alone.
+pub fn Progress.take_in(edit self, earlier: Map<Text, Sheet>) {
+  claim @taken_in == earlier and @level == old @level and @numbers == old @numbers
+  claim every name: Text {
+    is_new = earlier.has(name) and earlier.get(name) != (old @taken_in).get(name)
+    @sheets.get(name) == (if is_new { earlier.get(name) } else { (old @sheets).get(name) })
+  }
+
+  for name, sheet in earlier {
+    if @taken_in.get(name) != sheet { @sheets[name] = sheet }
+  }
+
+  @taken_in = earlier
+}
 
 pub fn Progress.solved_count(self, level: Level) -> Int {
   @sheets.count((name, sheet) => sheet.is_solved and Shift.from_name(name)?.level == level)
