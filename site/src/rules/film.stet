@@ -1,5 +1,5 @@
 // A shift cut into beats, in each of which one pan lands. A replay shows them one after another.
-import ./kitchen { Kitchen }
+import ./kitchen { Kitchen, is_log_of }
 import ./shelves { Route, Shelves, Slot, follows_the_rule, holds }
 
 pub type Event =
@@ -45,6 +45,13 @@ spec fn is_moment_of(
   }
 }
 
+// Whether a beat's log has its rack's shape, and in each slot the minute that filled it.
+spec fn has_true_log(beat: Beat, shift: Kitchen) -> Bool {
+  is_log_of(beat.log, shift.routes)
+    and beat.log.size == beat.rack.size
+    and every shelf, row in beat.log { row.size == beat.rack[shelf].size }
+}
+
 // Whether one beat comes straight after another. The log changes only when a pan settles.
 spec fn comes_next(earlier: Beat, later: Beat) -> Bool {
   match later.event {
@@ -86,11 +93,21 @@ pub fn of_order(order: [Int]) -> List<Beat> {
 
   claim every at in 1..result.size { comes_next(result[at - 1], result[at]) }
 
+  // The log is right whenever it changes, and not just at the end.
+  claim if kitchen.after(order) returns shift {
+    every beat in result {
+      if beat.event is :settles(_, _) { has_true_log(beat, shift) }
+    }
+  }
+
   var beats: List<Beat> = [Beat {}], so_far = Kitchen()
   for at, pan in order {
     invariant so_far.order == order[..at] and beats.size > 0 and beats[0] == Beat {}
     invariant is_pause(beats[beats.size - 1], so_far)
     invariant every beat in beats { is_faithful(beat, so_far) }
+    invariant every beat in beats {
+      if beat.event is :settles(_, _) { has_true_log(beat, so_far) }
+    }
 
     before = copy so_far
 
@@ -107,6 +124,10 @@ fn one_minute(before: Kitchen, after: Kitchen, pan: Int, route: Route) -> List<B
   proved require follows_the_rule(before.rack, after.rack, pan, route)
   claim result.size == route.size + 1 and is_pause(result[route.size], after)
   claim result[0].event == :washing(pan) and result[0].log == before.log
+  claim every beat in result {
+    if beat.event is :settles(_, _) { beat.log == after.log }
+  }
+
   claim every beat in result {
     beat.minute == after.order.size and is_moment_of(beat, pan, before.rack, after.rack, route)
   }
