@@ -298,6 +298,7 @@ fn objection_to(board: Board, guess: Guess, skill: Skill) -> Objection? {
       explains(shift, survey.board)
     }
   } by {
+    // The two boards differ only in the guess's cell.
     truth.stays_explained(shift, board, survey.board, guess.cell)
   }
 

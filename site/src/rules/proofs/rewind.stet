@@ -89,8 +89,6 @@ proof fn one_shelf_up(
       }
   }
 
-  shift.recall(at)
-
   // This is why rewinding looks for the largest smaller pan on the shelf above.
   if shelf > 0 {
     was_bumped(shift.racks[at], shift.racks[at + 1], shift.order[at], shift.routes[at], shelf)
@@ -138,7 +136,6 @@ proof fn logged_corner(shift: Kitchen, board: Board, shelves: Shelves, minute: I
   spec slot = board.slots[logged.index]
   claim length(shelves, slot.shelf + 1) <= slot.place == length(shelves, slot.shelf) - 1
 
-  logged_route(shift, board, shelves, minute, logged)
   shift.recall(minute - 1)
 }
 
