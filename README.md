@@ -10,6 +10,18 @@ You get fragments of three records of a shift, and work out the rest:
 
 Then the shift is replayed, clatter and all. It's the Robinson–Schensted correspondence in an apron.
 
+## Questions for the owner
+
+1. **Should Start over ask first?** One click clears a shift, even a solved one. Undo brings it
+   back, but not once you reload, open another shift or move in another tab. Then it's gone for good.
+2. **Should Breakfast have fewer shifts?** Its 9,999 have only 1,453 different puzzles, and 49
+   different answers. Shift 20 has the answer of shift 15, and 61 is the same puzzle as 60. Skipping
+   repeats would change the puzzles that saved games and links name.
+3. **Is it fine that a rare hint leaves out some of your entries,** as described below? It's still
+   right. Mending the engine would change Dinner's and Banquet's puzzles.
+4. **Should 1 and then 2 ever be two notes?** At Banquet, typing them within 0.9 seconds notes 12,
+   so noting both takes a pause or the pad.
+
 ## Playing
 
     stet run --watch    # serves it at http://127.0.0.1:8080, and needs Node 22.15 or later
@@ -21,7 +33,7 @@ only then fills the cell.
 
 There are four levels, of 5, 7, 9 and 12 pans. Each has shifts numbered from 1 to 9999, and a number
 always gives the same puzzle, so the address can be shared. Two numbers may give the same one too,
-most often at Breakfast. Work is saved in the browser, shift by shift.
+most often at Breakfast. Work is saved in the browser, shift by shift, and outlasts a crash.
 
 The brief left these choices open:
 
@@ -30,9 +42,10 @@ The brief left these choices open:
 - Writing a number that you've used elsewhere in that grid moves it. A clue can't be moved.
 - A puzzle is won when replaying your order gives your two grids. It then takes no more moves.
 - In rare puzzles, such as Dinner 9423, a right entry can hide the engine's way forward. The hint is
-  then the first of the puzzle's own steps that you haven't taken, and its sketches may leave out
-  some of your entries.
-- **Start over** also takes away a shift's tick. Undo brings it back, until you leave that shift.
+  then the first of the puzzle's own steps that you haven't taken, and its words and sketches may
+  leave out some of your entries.
+- **Start over** also takes away a shift's tick. Undo brings it back, until you reload, leave that
+  shift or play it in another tab.
 
 ## The rules that it keeps
 
@@ -47,8 +60,9 @@ never ends, except where it's said below that there's none.
 - After any washing order, the rack and the log have the same shape, and both increase along rows
   and down columns. Each pan is on the rack once, and each minute is in the log once.
 - A board counts as solved exactly when it's full, and replaying its order gives both of its grids.
-- The replay's film starts in an empty kitchen, has every wash and bump in turn with the rack as it
-  then stood, and ends on both grids exactly. Playing and drawing that film are only tested.
+- The replay's film starts in an empty kitchen, has every wash and bump in turn with the rack and
+  the log as they then stood, and ends on both grids exactly. Playing and drawing that film are only
+  tested.
 
 *Puzzles and hints*
 
@@ -64,7 +78,8 @@ never ends, except where it's said below that there's none.
   board. Finding it always ends, and never panics, short of running out of stack or memory. Its
   words and sketches are only tested.
 - If some washing order fits the board, no cell is found out of order, and neither scratch rack
-  finds a clash. That they do notice wrong entries is only tested.
+  says that an entry is wrong. Where rewinding stops for you to choose a way up, there are at least
+  two. That they notice wrong entries is only tested, and they don't notice every one. Hint does.
 
 *Moves*
 
@@ -75,6 +90,7 @@ never ends, except where it's said below that there's none.
   number, or else its notes. A note changes no other note, and no number.
 - The sheet that's saved for a game gives back exactly that game, on the same puzzle. Storing it is
   only tested.
+- Taking in work that an earlier version of the page saved replaces just the sheets that it changed.
 
 The proofs stop at site/src/rules. That the page passes them the right game, cell and number, and
 shows their answers, is only tested.
@@ -88,6 +104,8 @@ shows their answers, is only tested.
 - Everything that's drawn, said, heard or saved: the hints' words and sketches, the replay, the
   keys, Undo, links, and two tabs at once. Nobody has listened to the sound, and the tests only
   check when it's played.
+- The tests can't kill a browser, so they check that work is saved where a crash doesn't reach. A
+  real kill has only been tried by hand.
 
 Stet's pages are experimental, and this one has only been tried in Chromium.
 
