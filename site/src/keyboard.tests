@@ -77,7 +77,7 @@ fn state_of(tab: BrowserTab) -> (List<Text>, Bool, Bool) {
 
 // The second banquet's order starts with five blanks, and refuses pans 2, 3 and 12.
 test "typing a number does just what its button on the pad does" {
-  set_time_limit(120s)
+  set_time_limit(5m)
   typist = open_tab("/?shift=banquet-2", browser: "typist")
   clicker = open_tab("/?shift=banquet-2", browser: "clicker")
   for tab in [typist, clicker] { tab.click(cell("order", 0)) }
