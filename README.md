@@ -10,18 +10,6 @@ You get fragments of three records of a shift, and work out the rest:
 
 Then the shift is replayed, clatter and all. It's the Robinson–Schensted correspondence in an apron.
 
-## Questions for the owner
-
-1. **Should Start over ask first?** One click clears a shift, even a solved one. Undo brings it
-   back, but not once you reload, open another shift or move in another tab. Then it's gone for good.
-2. **Should Breakfast have fewer shifts?** Its 9,999 have only 1,453 different puzzles, and 49
-   different answers. Shift 20 has the answer of shift 15, and 61 is the same puzzle as 60. Skipping
-   repeats would change the puzzles that saved games and links name.
-3. **Is it fine that a rare hint leaves out some of your entries,** as described below? It's still
-   right. Mending the engine would change Dinner's and Banquet's puzzles.
-4. **Should 1 and then 2 ever be two notes?** At Banquet, typing them within 0.9 seconds notes 12,
-   so noting both takes a pause or the pad.
-
 ## Playing
 
     stet run --watch    # serves it at http://127.0.0.1:8080, and needs Node 22.15 or later
@@ -33,7 +21,22 @@ only then fills the cell.
 
 There are four levels, of 5, 7, 9 and 12 pans. Each has shifts numbered from 1 to 9999, and a number
 always gives the same puzzle, so the address can be shared. Two numbers may give the same one too,
-most often at Breakfast. Work is saved in the browser, shift by shift, and outlasts a crash.
+most often at Breakfast, whose 9,999 shifts have only 1,453 different puzzles and 49 different
+answers. Work is saved in the browser, shift by shift, and outlasts a crash.
+
+- **Start over** asks first, and says what it will clear, including a solved shift's tick. Enter or
+  Escape keeps the work, and no key plays a move behind the question. If another tab changes that
+  shift meanwhile, the question is withdrawn. After you agree, Undo brings everything back, until you
+  reload, leave that shift or play it in another tab.
+- **The keys** 0, - and = do what the pad's 10, 11 and 12 do. With Notes on, each key is one note. In
+  ink, typing both digits within 0.9 seconds writes those numbers too.
+- **Notes** are at least 9 px, and inside their cell, on screens from 360 px wide. A cell that's too
+  narrow for them all says how many more it has. The selected cell's notes are all listed just above
+  the pad, at 12 px or more.
+- **On a phone, a hint** lies along the bottom of the screen, and the page scrolls to keep its cell in
+  view. A long explanation scrolls above its button. Afterward the grids and the pad are in view.
+- A hint for slot A says that it always has the smallest number.
+- Typing a shift that doesn't exist says how shifts are numbered, and leaves yours open.
 
 The brief left these choices open:
 
@@ -44,10 +47,14 @@ The brief left these choices open:
 - In rare puzzles, such as Dinner 9423, a right entry can hide the engine's way forward. The hint is
   then the first of the puzzle's own steps that you haven't taken, and its words and sketches may
   leave out some of your entries.
-- **Start over** also takes away a shift's tick. Undo brings it back, until you reload, leave that
-  shift or play it in another tab.
 
 ## The rules that it keeps
+
+The owner asks that these always hold:
+
+- Start over never clears your work or your tick unless you've agreed.
+- With Notes on, how fast you type never changes which notes you get.
+- Every shift is the puzzle that it was, and your saved work still opens.
 
 **Proved,** by `stet prove`, for any number of pans. A proof says nothing of a call that panics or
 never ends, except where it's said below that there's none.
