@@ -1,6 +1,7 @@
 // The Dishwasher's Rack: a logic puzzle about a rack where each new pan bumps a larger one down.
 import icons { Icon }
 import site
+import widgets/dialog
 import widgets/toasts
 import widgets/tooltips
 import ./keyboard
@@ -18,10 +19,14 @@ const config = site.Config { base: "./" }
 
 with sound.Speaker = sound.Synthesizer {}
 
+// Nothing on the page starts a shift over unless the player has agreed.
+claim before session.start_over() { dialog.confirm returned true }
+
 view Page() {
   var is_guide_open = false
+  live has_dialog = @is_guide_open or session.ask_to_start_over.running
 
-  <div class="page" on.keydown={if not @is_guide_open { keyboard.press(event) }}>
+  <div class="page" on.keydown={if not @has_dialog { keyboard.press(event) }}>
     <header>
       <img class="logo" src="icon.svg" alt=""/>
       <h1>"The Dishwasher’s Rack"</h1>
@@ -58,6 +63,7 @@ view Page() {
       </aside>
     </main>
     if @is_guide_open { <guide.Guide on.close={@is_guide_open = false}/> }
+    <dialog.ConfirmDialog/>
     <toasts.ToastList/>
     <tooltips.Tooltips/>
   </div>

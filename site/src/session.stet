@@ -2,6 +2,7 @@
 import router
 import storage
 import extra/undo { History }
+import widgets/dialog
 import ./rules/board { Cell, Guess }
 import ./rules/game { Game, Hint }
 import ./rules/progress { Progress, Shift, ShiftNumber, sheet_of }
@@ -93,6 +94,24 @@ fn adopt(take other: Game) {
   @has_just_won = false
   close_hint()
   @moves += 1
+
+  // A question that's still up was about other work, and may not have mentioned the tick.
+  ask_to_start_over.stop()
+}
+
+pub action ask_to_start_over() {
+  skip if running
+
+  tick = if @is_solved { ", and your tick for solving it" } else { "" }
+  is_agreed = await dialog.confirm(
+    "Start {@shift.level.title} {@shift.number} over?",
+    detail: "This clears every number and note that you’ve written in this shift{tick}.",
+    accept: "Clear and start over",
+    decline: "Keep my work",
+    is_destructive: true,
+  )
+
+  if is_agreed { start_over() }
 }
 
 // Undo brings the work back, even if the puzzle was solved.

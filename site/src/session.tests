@@ -1,5 +1,5 @@
-import test_tabs { TabStorageArea, open_blank_tab, open_tab, wait }
-import ./helpers { drawn, fill }
+import test_tabs { TabStorageArea, css, open_blank_tab, open_tab, wait }
+import ./helpers { drawn, fill, solve_breakfast }
 
 with test_tabs
 
@@ -65,9 +65,59 @@ test "starting over can be undone" {
   expect tab.is_disabled("Start over")
   fill(tab, "rack", 0, 1)
   tab.click("Start over")
+  tab.click("Clear and start over")
   expect drawn(tab, "rack") == ". . . 4 ."
   tab.click("Undo")
   expect drawn(tab, "rack") == "1 . . 4 ."
+}
+
+test "a solved shift keeps its work and its tick until the player agrees to lose them" {
+  tab = open_tab("/")
+  solve_breakfast(tab)
+  tab.click("Start over")
+  expect tab.is_visible("Start Breakfast 1 over?")
+  expect tab.texts(css("dialog p")) == [
+    "This clears every number and note that you’ve written in this shift, and your tick for solving it.",
+  ]
+
+  tab.press("escape")
+  tab.reload()
+  expect tab.is_visible("Spotless!") and tab.is_visible("Breakfast, 5 pans, 1 solved")
+  tab.click("Start over")
+  tab.click("Clear and start over")
+  expect tab.is_visible("Work out the shift: 11 blanks left") and tab.is_visible(breakfast)
+  tab.click("Undo")
+  expect tab.is_visible("Spotless!") and tab.is_visible("Breakfast, 5 pans, 1 solved")
+}
+
+test "no key plays behind the question, and declining leaves Undo and Redo as they were" {
+  tab = open_tab("/?shift=lunch-3")
+  grids = ["rack", "log", "order"]
+  fill(tab, "rack", 0, 1)
+  fill(tab, "log", 0, 1)
+  tab.click("Undo")
+  before = grids.map(grid => drawn(tab, grid))
+  tab.click("Start over")
+  expect tab.texts(css("dialog p"))
+    == ["This clears every number and note that you’ve written in this shift."]
+  for key in ["2", "backspace", "h", "ctrl+z", each("enter", "escape")] { tab.press(key) }
+  expect grids.map(grid => drawn(tab, grid)) == before and tab.count(css("#hint, dialog")) == 0
+  tab.click("Redo")
+  expect drawn(tab, "rack").starts_with("1 ") and drawn(tab, "log").starts_with("1 ")
+  for _ in 0..2 { tab.press("ctrl+z") }
+  expect tab.is_disabled("Undo") and tab.is_disabled("Start over")
+}
+
+test "the question is withdrawn if another tab changes the work that it's about" {
+  first = open_tab("/")
+  fill(first, "rack", 0, 1)
+  first.click("Start over")
+  fill(open_tab("/?shift=lunch-1"), "order", 0, 7)
+  wait(1s)
+  expect first.is_visible("Keep my work")
+  solve_breakfast(open_tab("/?shift=breakfast-1"))
+  wait(1s)
+  expect first.count(css("dialog")) == 0 and first.is_visible("Breakfast, 5 pans, 1 solved")
 }
 
 test "two tabs on one shift share their moves, and neither can undo the other's" {

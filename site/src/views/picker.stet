@@ -60,7 +60,7 @@ pub view Shifts() {
       aria-label="Start over"
       data-tip="Start over"
       disabled={session.is_untouched}
-      on.click={session.start_over()}
+      on.click={session.ask_to_start_over()}
     >
       <Icon name={icons.rotate_ccw}/>
     </button>

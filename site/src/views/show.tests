@@ -62,6 +62,7 @@ test "a shift that was solved earlier waits to be played, and takes no moves" {
   wait(2s)
   expect spots(tab) == final_spots and tab.is_visible("Replay the shift")
   tab.click("Start over")
+  tab.click("Clear and start over")
   expect drawn(tab, "rack") == ". . . 4 ." and tab.is_visible("Breakfast, 5 pans, 0 solved")
 }
 
