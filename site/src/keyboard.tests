@@ -47,8 +47,75 @@ test "a pause or another move parts two digits" {
   expect drawn(tab, "rack").starts_with("2 . 8 ")
   for key in ["1", "right", "2"] { tab.press(key) }
   expect drawn(tab, "rack").starts_with("1 2 8 ")
-  for key in ["1", "ctrl+z", "0"] { tab.press(key) }
+  for key in ["1", "ctrl+z", "2"] { tab.press(key) }
   expect drawn(tab, "rack").starts_with("1 2 8 ")
+  for key in ["1", "ctrl+z", "0"] { tab.press(key) }
+  expect drawn(tab, "rack").starts_with("1 10 8 ")
+}
+
+// In the third banquet, pan 10 is a clue in the rack.
+test "each key is one note, at any speed" {
+  pause = each(0ms, 500ms, 2s)
+  tab = open_tab("/?shift=banquet-3")
+  tab.click(cell("rack", 1))
+  tab.click("Notes")
+  for (keys, notes) in [
+    ("123", "1 or 2 or 3"),
+    ("=-0", "1 or 2 or 3 or 11 or 12"),
+    ("11", "1 or 2 or 3 or 11 or 12"),
+    ("10", "2 or 3 or 11 or 12"),
+  ] {
+    for key in keys.chars {
+      tab.press("{key}")
+      wait(pause)
+    }
+
+    expect tab.name_of(cell("rack", 1)) == "Rack slot B: maybe {notes}"
+  }
+}
+
+test "10, 11 and 12 have keys of their own in ink too" {
+  tab = open_tab("/?shift=banquet-7")
+  for (index, keys) in [(3, "-"), (11, "0"), (7, "12")] {
+    tab.click(cell("rack", index))
+    for key in keys.chars { tab.press("{key}") }
+  }
+
+  expect drawn(tab, "rack") == ". . 8 11 . . . 12 . . . 10"
+  tab.click(cell("rack", 1))
+  tab.press("=")
+  expect drawn(tab, "rack") == ". 12 8 11 . . . . . . . 10"
+
+  // Neither - nor = is a second digit, so the 1 before it is a move of its own.
+  for key in ["1", each("-", "="), "ctrl+z"] { tab.press(key) }
+  expect drawn(tab, "rack") == ". 1 8 11 . . . . . . . 10"
+}
+
+test "those keys do nothing at a smaller level, or with Ctrl, Alt or Command" {
+  for (shift, held) in [
+    ("lunch-3", ""),
+    ("dinner-1", ""),
+    ("banquet-7", "ctrl+"),
+    ("banquet-7", "alt+"),
+    ("banquet-7", "meta+"),
+  ] {
+    tab = open_tab("/?shift={shift}")
+    for _ in 0..2 {
+      for key in ["0", "-", "="] { tab.press("{held}{key}") }
+      tab.click("Notes")
+    }
+
+    expect tab.is_disabled("Undo") and tab.is_disabled("Start over")
+  }
+}
+
+test "holding a key down is one note" {
+  tab = open_tab("/?shift=banquet-7")
+  tab.click("Notes")
+  tab.key_down("=")
+  tab.key_repeat("=")
+  tab.key_up("=")
+  expect tab.is_visible("Rack slot A: maybe 12")
 }
 
 // In the first banquet, pan 12 is a clue in the order, so it can't be written there.
@@ -86,11 +153,17 @@ test "typing a number does just what its button on the pad does" {
     number = [1, 2, 4, 10, 11, 12][rng.below(6)]
     other = ["Notes", "Erase", "Undo", "Undo", "Redo", cell("order", rng.below(3))][rng.below(6)]
     if rng.chance(0.5) {
-      if needs_pause { wait(1s) }
-      for digit in "{number}".chars { typist.press("{digit}") }
+      is_noting = typist.is_visible("Note pan 1")
+      if needs_pause and not is_noting { wait(1s) }
+      if number > 9 and (is_noting or rng.chance(0.5)) {
+        typist.press(["0", "-", "="][number - 10])
+      } else {
+        for digit in "{number}".chars { typist.press("{digit}") }
+      }
+
       button = css(".key:nth-child({number})")
       if clicker.is_enabled(button) { clicker.click(button) }
-      needs_pause = number == 1
+      needs_pause = number == 1 and not is_noting
     } else if clicker.is_enabled(other) {
       for tab in [typist, clicker] { tab.click(other) }
     }

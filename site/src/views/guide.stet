@@ -105,6 +105,10 @@ view Tricks() {
 }
 
 view Keys() {
-  <p class="lead">"Type a number to write it. For 10, 11 or 12, type both digits quickly."</p>
+  <p class="lead">
+    "Type a number to write it. Press " <kbd>"0"</kbd> " for 10, " <kbd>"-"</kbd> " for 11 and "
+    <kbd>"="</kbd> " for 12. In ink, you can also type both digits quickly. "
+    "With Notes on, each key is one note."
+  </p>
   <shortcuts.Sheet commands={keyboard.commands}/>
 }

@@ -45,6 +45,7 @@ test "keys in the guide don't reach the puzzle, and Escape closes it" {
   expect tab.is_visible("largest smaller pan")
   tab.click("Keys")
   expect tab.is_visible("Hint, and again for more")
+  expect tab.has_text(css("dialog .lead"), "Press 0 for 10, - for 11 and = for 12.")
   tab.press("escape")
   expect tab.count(css("dialog")) == 0 and drawn(tab, "rack") == ". . . 4 ."
   tab.click("Try it on a practice rack")
