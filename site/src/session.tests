@@ -49,7 +49,7 @@ test "a broken link falls back to the usual shift" {
 
 test "a shift's number can be typed, if there is such a shift" {
   tab = open_tab("/")
-  for (typed, opened) in [("40", 40), ("0", 40), ("soon", 40), ("9999", 9999)] {
+  for (typed, opened) in [("40", 40), ("0", 40), ("soon", 40), ("1,000", 1000), ("9999", 9999)] {
     tab.type("Shift", typed)
     tab.press("enter")
     expect tab.address().ends_with("?shift=breakfast-{opened}")
@@ -58,6 +58,23 @@ test "a shift's number can be typed, if there is such a shift" {
   }
 
   expect tab.is_disabled("Next shift")
+}
+
+test "a shift that doesn't exist is told how they're numbered, and the open one stays" {
+  tab = open_tab("/?shift=banquet-3")
+  fill(tab, "rack", 0, 1)
+  for typed in ["10000", "0", "soon", "soon", ""] {
+    for key in ["enter", "tab"] {
+      tab.type("Shift", typed)
+      expect tab.count(css(".toast")) == 0
+      tab.press(key)
+      expect tab.has_text(css(".toast"), "Shifts are numbered from 1 to 9999.")
+      expect tab.texts(css(".toast, [role=alert]")).size == 1
+      expect tab.address().ends_with("?shift=banquet-3") and tab.value("Shift") == "3"
+      expect drawn(tab, "rack") == "1 . . 9 . . 4 . 6 10 . ."
+      wait(10s)
+    }
+  }
 }
 
 test "starting over can be undone" {

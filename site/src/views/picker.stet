@@ -37,15 +37,7 @@ pub view Shifts() {
     >
       <Icon name={icons.chevron_left}/>
     </button>
-    <label>
-      "Shift"
-      <input
-        inputmode="numeric"
-        key={session.shift.name()}
-        value={@number}
-        on.change={session.go_to_number(value)}
-      />
-    </label>
+    <ShiftField key={session.shift.name()}/>
     <button
       class="ghost icon"
       aria-label="Next shift"
@@ -73,6 +65,19 @@ pub view Shifts() {
       <Icon name={icons.link}/>
     </button>
   </div>
+}
+
+view ShiftField() {
+  // This is none while the field has anything but a shift's number.
+  var typed: ShiftNumber? = session.shift.number
+
+  fn go() {
+    if @typed is some(number) { return session.go_to_number(number) }
+    toasts.show("Shifts are numbered from 1 to 9999.", kind: :warning)
+    @typed = session.shift.number
+  }
+
+  <label>"Shift" <input inputmode="numeric" value={edit @typed} on.change={go()}/></label>
 }
 
 fn share() {
