@@ -44,6 +44,10 @@ fn by_sorting(step: Step, question: Question) -> Text {
 
   number = number_name(grid, step.number)
   rule = "The {grid.name} has each number once, and they grow to the right and downward."
+  if step.cell.index == 0 {
+    return "{rule} That’s why slot A always has the smallest {if grid == :rack { "pan" } else { "number" }}."
+  }
+
   match question {
     :which_number => "{rule} Of those that are left, only {number} leaves enough smaller ones to go before slot {letter(step.cell.index)}, and enough larger ones to go after it."
     :which_cell => "{rule} {capitalized(number)} has to go somewhere, and no other blank slot could keep to that."

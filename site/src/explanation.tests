@@ -25,6 +25,21 @@ test "sorting says which rule leaves one answer" {
   ]
 }
 
+test "slot A has the smallest number, but the order's first minute needn't" {
+  expect said("... .. ..", "1.. .. ..", ".......") == [
+    "The rack has each number once, and they grow to the right and downward. That’s why slot A always has the smallest pan.",
+    "So pan 1 ends up in slot A.",
+  ]
+
+  expect said("135 26 47", ".35 24 67", "4273615") == [
+    "The log has each number once, and they grow to the right and downward. That’s why slot A always has the smallest number.",
+    "So minute 1 filled slot A.",
+  ]
+
+  expect said("135 26 47", "135 24 67", ".273615")[0]
+    == "Each pan is washed once, and only one is missing from the order."
+}
+
 test "a rewind from the top shelf has no bumps" {
   expect said("135 26 47", "135 24 67", ".....15") == [
     "Minute 5 filled slot C. That’s on the top shelf, so nothing was bumped, and pan 6 had just been washed.",
