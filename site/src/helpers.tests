@@ -1,4 +1,4 @@
-import test_tabs { BrowserTab, css }
+import test_tabs { BoundingBox, BrowserTab, css, open_tab }
 
 // A grid as it's drawn, with a dot for each blank.
 pub fn drawn(tab: BrowserTab, grid: Str) -> Text {
@@ -44,4 +44,24 @@ pub fn spots(tab: BrowserTab) -> List<Text> {
     style = tab.attribute(css(".pan-{index + 1}"), "style") else ""
     style.replace(" ", "").replace("--x:", "").replace(";--y:", ",").replace(";", "")
   })
+}
+
+// The browser's own rounding can be out by a fraction of a pixel.
+pub fn is_inside(inner: BoundingBox, outer: BoundingBox) -> Bool {
+  outer.x - 0.5 <= inner.x
+    and inner.x + inner.width <= outer.x + outer.width + 0.5
+    and outer.y - 0.5 <= inner.y
+    and inner.y + inner.height <= outer.y + outer.height + 0.5
+}
+
+pub fn phone_tab(shift: Str) -> BrowserTab {
+  tab = open_tab("/?shift={shift}", browser: shift)
+  tab.resize(360, 740)
+  tab
+}
+
+// Whether the whole of every match is on a phone's screen.
+pub fn is_on_phone(tab: BrowserTab, selector: Str) -> Bool {
+  screen = BoundingBox { x: 0.0, y: 0.0, width: 360.0, height: 740.0 }
+  tab.bounding_boxes(css(selector)).all(box => is_inside(box, screen))
 }

@@ -1,6 +1,26 @@
 .keys { display: flex; flex-wrap: wrap; justify-content: center; gap: 0.3rem }
 .keys .key { width: min(clamp(2.75rem, 7.5dvh, 4.25rem), 100% / var(--pans) - 0.3rem) }
 
+/* This label straddles the counter's edge, so the pad doesn't move as it comes and goes. */
+.cabinet { position: relative }
+
+#selected-notes {
+  position: absolute;
+  top: 0;
+  left: 50%;
+  translate: -50% -50%;
+  display: flex;
+  gap: 0.3em;
+  margin: 0;
+  padding: 2px 0.6rem;
+  border-radius: 1rem;
+  background: var(--cream);
+  color: #2c2a26;
+  font-size: max(12px, 0.85rem);
+  line-height: 1;
+  white-space: nowrap;
+}
+
 @container (width < 36rem) {
   .long .key { width: min(3.3rem, 100% / round(up, var(--pans) / 2, 1) - 0.3rem) }
 }

@@ -9,6 +9,7 @@ pub view Pad() {
   live pans = session.game.board.pans()
 
   <div class="cabinet">
+    <SelectedNotes/>
     <div class="keys" class.long={@pans > 7} style.--pans={@pans} role="group" aria-label="Numbers">
       for number in 1..=@pans {
         <button
@@ -40,4 +41,13 @@ pub view Pad() {
       </button>
     </div>
   </div>
+}
+
+// A cell's own notes are small, and it may not have room for them all.
+view SelectedNotes() {
+  live notes = session.game.notes_in(session.selected)
+
+  if session.game.board.at(session.selected) is none and not @notes.is_empty() {
+    <p id="selected-notes">"Notes: " <b>{@notes.map(number => "{number}").join(", ")}</b></p>
+  }
 }

@@ -56,11 +56,22 @@
   display: flex;
   flex-wrap: wrap;
   place-content: center;
-  gap: 0 0.4em;
-  font-size: 25cqw;
+  gap: 0.1em 0.4em;
+  font-size: max(10px, 25cqw);
   font-style: italic;
   font-weight: 500;
-  line-height: 1.1;
+  line-height: 1;
 }
 
-.notes.many { font-size: 18cqw }
+.notes.many { font-size: max(9px, 18cqw) }
+.more { display: none; border-radius: 0.25em; background: var(--ink); color: var(--paper); font-style: normal }
+
+@container (width < 52px) {
+  .notes { inset: 11px 4% 4%; column-gap: 0.3em }
+}
+
+/* Any wider cell has room for every note. */
+@container (width < 44px) {
+  .spare { display: none }
+  .more { display: block }
+}

@@ -41,11 +41,23 @@ view CellButton(cell: Cell) {
     if @board.at(cell) is some(number) {
       <art.Token key={number} grid={cell.grid} number={number} pans={@board.pans()}/>
     } else if not @notes.is_empty() {
-      <span class="notes" class.many={@notes.size > 4}>
-        for number in @notes { <span>"{number}"</span> }
-      </span>
+      <Notes notes={@notes}/>
     }
   </button>
+}
+
+// The narrowest cell has three lines, which take any seven notes, as in 6 7 8 / 9 10 / 11 12.
+const narrow_room = 7
+
+// If a narrow cell hasn't room, its styles hide the spare notes and show their count, which is as
+// wide as two.
+view Notes(notes: [Int]) {
+  live kept = if notes.size > narrow_room { narrow_room - 2 } else { notes.size }
+
+  <span class="notes" class.many={notes.size > 4}>
+    for at, number in notes key number { <span class.spare={at >= @kept}>"{number}"</span> }
+    if @kept < notes.size { <b class="more">"+{notes.size - @kept}"</b> }
+  </span>
 }
 
 pub fn id_of(cell: Cell) -> HtmlName { "cell-{cell.grid.name}-{cell.index}" }
