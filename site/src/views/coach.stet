@@ -82,10 +82,12 @@ pub view HintCard(hint: Hint) {
         <Icon name={icons.x}/>
       </button>
     </header>
-    match hint {
-      :mistake(guess) => <Mistake guess={guess}/>
-      :step(step, from) => <Reasoning step={step} board={from}/>
-    }
+    <div class="words">
+      match hint {
+        :mistake(guess) => <Mistake guess={guess}/>
+        :step(step, from) => <Reasoning step={step} board={from}/>
+      }
+    </div>
     <button class="primary" autofocus on.click={session.take_hint()}>{next_label(hint)}</button>
   </section>
 }

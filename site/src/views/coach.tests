@@ -1,5 +1,5 @@
-import test_tabs { css, open_tab }
-import ../helpers { cell, drawn, fill, marked }
+import test_tabs { BoundingBox, BrowserTab, css, open_tab }
+import ../helpers { cell, drawn, fill, is_inside, is_on_phone, marked, phone_tab }
 
 with test_tabs
 
@@ -90,4 +90,67 @@ test "there's a hint even where right entries have hidden the engine's way forwa
     == "After minute 9: 1 B C 5 E / 6 G / 7 I"
   tab.click("Fill it in")
   expect drawn(tab, "rack") == "1 . . 5 6 . . 7 9"
+}
+
+// The hinted cell, the first line of the words and the button are all on the screen, uncovered.
+fn expect_hint_in_view(tab: BrowserTab) {
+  expect is_on_phone(tab, ".hinted") and is_on_phone(tab, "#hint, #hint button, .words")
+  expect not tab.bounding_box(css(".hinted")).overlaps(tab.bounding_box(css("#hint")))
+  opening = tab.bounding_box(css(".words"))
+  expect is_inside(BoundingBox { ..tab.bounding_boxes(css("#hint p"))[0], height: 20.0 }, opening)
+  expect not opening.overlaps(tab.bounding_box(css("#hint > button")))
+}
+
+// Dinner 17 has the tallest grids.
+test "on a phone, each stage of each hint is seen with its cell, and then the pad is back" {
+  set_time_limit(5m)
+  tab = phone_tab(each("banquet-3", "dinner-17"))
+  for left in reverse 0..tab.count(css(".cell:not(.clue)")) {
+    tab.click("Hint")
+    expect_hint_in_view(tab)
+
+    // Someone who only wanted a nudge can still write the number.
+    expect not tab.bounding_box(css(".keys")).overlaps(tab.bounding_box(css("#hint")))
+    tab.click("Show me why")
+    expect_hint_in_view(tab)
+    tab.click("Fill it in")
+    if left > 0 { expect is_on_phone(tab, ".rack, .log, .counter, .cabinet") }
+  }
+
+  // The replay has no pad, and stands the log above the rack, which can be taller than the screen.
+  expect tab.is_visible("Spotless!") and is_on_phone(tab, ".rack, .counter, .cabinet")
+}
+
+test "a mistake is seen with its cell from anywhere on the page, however the hint ends" {
+  set_time_limit(2m)
+  tab = phone_tab("banquet-3")
+  for ending in ["Erase it", "Close the hint", "Write pan 1"] {
+    fill(tab, "rack", 0, 2)
+    tab.click(css("#replaying"))
+    expect not is_on_phone(tab, "#cell-rack-0")
+    tab.press("h")
+    expect_hint_in_view(tab)
+    tab.scroll_by(css(".counter"), 0.0, 1000.0)
+    expect not is_on_phone(tab, "#cell-rack-0")
+    expect not tab.bounding_box(css(".shifts")).overlaps(tab.bounding_box(css("#hint")))
+    tab.click(ending)
+    expect is_on_phone(tab, ".kitchen")
+  }
+}
+
+test "a long explanation scrolls to its end, while its cell and its button stay put" {
+  set_time_limit(2m)
+  tab = phone_tab("dinner-9423")
+  while tab.count(css("#hint .diagram")) < 2 {
+    expect tab.count(css("#solved")) == 0
+    tab.press("h")
+  }
+
+  expect_hint_in_view(tab)
+  opening = tab.bounding_box(css(".words"))
+  expect tab.bounding_boxes(css("#hint .diagram")).all(sketch => sketch.height < opening.height)
+  expect not is_inside(tab.bounding_box(css(".conclusion")), opening)
+  tab.scroll_by(css(".words"), 0.0, 2000.0)
+  expect is_inside(tab.bounding_box(css(".conclusion")), opening)
+  expect is_on_phone(tab, ".hinted, #hint button") and not tab.overflows_horizontally(css(".words"))
 }
