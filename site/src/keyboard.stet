@@ -2,6 +2,7 @@
 import widgets/shortcuts { Command, Listener }
 import ./rules/board { Cell }
 import ./rules/cursor { Direction }
+import ./rules/digits
 import ./session { Checkpoint }
 import ./views/play
 
@@ -31,9 +32,7 @@ pub fn press(event: KeyEvent) {
 
   if event.ctrl or event.meta or event.alt or event.repeat { return }
   if event.key == "Delete" { session.erase() }
-  if number_of(event.key) is some(number) {
-    type_number(number, session.is_noting, event.time_stamp)
-  }
+  if number_of(event.key) is some(number) { type_number(number, event.time_stamp) }
 }
 
 // The three keys after 9 go on counting.
@@ -63,41 +62,23 @@ fn run(action: Action) {
 // A 1 in ink that may turn out to be the start of 10, 11 or 12. `moves` is the count just after it.
 data LeadingOne { cell: Cell, time: F64, moves: Int, before: Checkpoint }
 
-const second_digit_ms = 900.0
-
 var leading_one: LeadingOne? = none
 
-fn type_number(number: Int, is_note: Bool, time: F64) {
-  // A note is just its key's number, whenever it's typed, and takes back no earlier one.
-  claim before session.write(written) {
-    if is_note { written == number }
-  }
-
-  claim if is_note {
-    session.write.calls.size == 1 and session.go_back_to never called
-  }
-
-  leading = @leading_one.take()
-  if is_note { return session.write(number) }
-
-  // As a second digit, the key for 10 is a plain 0.
-  joined = if number == 10 { 10 } else { 10 + number }
-  if leading is some(one) and goes_on(one, joined, time) {
+// A 1 is written at once, and taken back if a second digit follows. Waiting to see would make every
+// plain 1 feel slow.
+fn type_number(number: Int, time: F64) {
+  if @leading_one.take() is some(one) and joined_to(one, number, time) is some(joined) {
     session.go_back_to(one.before)
     return session.write(joined)
   }
 
-  if number != 1 { return session.write(number) }
-
-  // A 1 is written at once, and taken back if a second digit follows. Waiting to see would make
-  // every plain 1 feel slow.
+  if number != 1 or session.is_noting { return session.write(number) }
   before = session.checkpoint()
   session.write(1)
   @leading_one = LeadingOne { cell: session.selected, time, moves: session.moves, before }
 }
 
-fn goes_on(one: LeadingOne, joined: Int, time: F64) -> Bool {
-  joined <= session.game.board.pans()
-    and time - one.time < second_digit_ms
-    and (one.cell, one.moves) == (session.selected, session.moves)
+fn joined_to(one: LeadingOne, number: Int, time: F64) -> Int? {
+  if (one.cell, one.moves) != (session.selected, session.moves) { return none }
+  digits.after_one(number, time - one.time, session.is_noting, session.game.board.pans())
 }
