@@ -35,6 +35,8 @@ answers. Work is saved in the browser, shift by shift, and outlasts a crash.
   the pad, at 12 px or more.
 - **On a phone, a hint** lies along the bottom of the screen, and the page scrolls to keep its cell in
   view. A long explanation scrolls above its button. Afterward the grids and the pad are in view.
+  It's the same in any window too narrow for a side column. The replay that follows the last hint
+  can be a little taller than a phone's screen.
 - A hint for slot A says that it always has the smallest number.
 - Typing a shift that doesn't exist says how shifts are numbered, and leaves yours open.
 
@@ -98,9 +100,13 @@ never ends, except where it's said below that there's none.
 - The sheet that's saved for a game gives back exactly that game, on the same puzzle. Storing it is
   only tested.
 - Taking in work that an earlier version of the page saved replaces just the sheets that it changed.
+- With Notes on, the rule for two-digit numbers never joins two keys, at any speed. That the keyboard
+  follows that rule, and makes one note of each key, is only tested.
+- The page starts a shift over only after a yes to a question. What the question says, that keeping
+  the work is the default, and that no key plays behind it, are only tested.
 
-The proofs stop at site/src/rules. That the page passes them the right game, cell and number, and
-shows their answers, is only tested.
+Apart from that last one, the proofs stop at site/src/rules. That the page passes them the right
+game, cell and number, and shows their answers, is only tested.
 
 **Only tested.**
 
@@ -111,6 +117,8 @@ shows their answers, is only tested.
 - Everything that's drawn, said, heard or saved: the hints' words and sketches, the replay, the
   keys, Undo, links, and two tabs at once. Nobody has listened to the sound, and the tests only
   check when it's played.
+- The size and place of notes, on six screens, and what's in view during a hint at 360 by 740. Those
+  are measured in Chromium, and not on a real phone.
 - The tests can't kill a browser, so they check that work is saved where a crash doesn't reach. A
   real kill has only been tried by hand.
 
@@ -124,7 +132,7 @@ Stet's pages are experimental, and this one has only been tried in Chromium.
 | rules/survey, rewind, replay, pairs | The four ways to reason about a partly filled board |
 | rules/hints, puzzle, game | The hint engine, the generator, and a player's moves |
 | rules/truth, rules/proofs/ | What sound reasoning means, and the lemmas. None of it is in the page |
-| rules/film, sketch, cursor, progress | The replay's beats, the diagrams, the arrow keys, and what's saved |
+| rules/film, sketch, cursor, digits, progress | The replay's beats, the diagrams, the arrow keys, two-digit numbers, and what's saved |
 | session, keyboard, projector, sound | The page's state |
 | explanation, words | What the hints and the captions say |
 | views/ | The HTML and SVG, each file with its own styles |
@@ -136,7 +144,8 @@ digest for each level that census/main.stet works out.
 The page uses Stet's look, icons, dialog, tabs, toasts, tooltips, shortcuts and undo. It leaves out
 extra/data_table and its grid, which are for rows of records with columns, where these grids are
 ragged shelves of pictures. It leaves out extra/sortable too, since the washing order has fixed
-clues and blanks, and moving one pan mustn't shift the others.
+clues and blanks, and moving one pan mustn't shift the others. A phone's hint isn't the dialog's
+Sheet, which is modal, since you can go on playing while a hint is up.
 
     stet prove --thorough && stet test --thorough --scripts    # the gate
     stet release                                               # writes the site to site/dist
