@@ -35,8 +35,11 @@
 
 /* A hint may cover this much of the screen, so whatever's scrolled into view stops short of it. */
 @media (width < 62rem) {
-  :root:has(#hint) { --hint-height: max(34dvh, 9rem); scroll-padding-bottom: var(--hint-height) }
-  :root:has(#hint) body { padding-bottom: var(--hint-height) }
+  :root:has(#hint) {
+    --hint-height: max(34dvh, 9rem);
+    padding-bottom: var(--hint-height);
+    scroll-padding-bottom: var(--hint-height);
+  }
 }
 
 body { background: var(--paper); color: var(--ink) }
