@@ -101,6 +101,14 @@ fn expect_hint_in_view(tab: BrowserTab) {
   expect not opening.overlaps(tab.bounding_box(css("#hint > button")))
 }
 
+test "the third banquet's first hint is that slot A always has the smallest pan" {
+  tab = phone_tab("banquet-3")
+  for button in ["Hint", "Show me why"] { tab.click(button) }
+  expect tab.has_text(css("#hint"), "slot A always has the smallest pan.")
+  tab.click("Fill it in")
+  expect tab.is_visible("Rack slot A: pan 1")
+}
+
 // Dinner 17 has the tallest grids.
 test "on a phone, each stage of each hint is seen with its cell, and then the pad is back" {
   set_time_limit(5m)
