@@ -40,6 +40,33 @@ answers. Work is saved in the browser, shift by shift, and outlasts a crash.
 - A hint for slot A says that it always has the smallest number.
 - Typing a shift that doesn't exist says how shifts are numbered, and leaves yours open.
 
+### Supposing
+
+To try a possibility, press **Suppose** (s) and play on. Up to three suppositions can be open, each
+inside the last, numbered 1 to 3.
+
+- **Drop** (d) ends the innermost, and puts every number and note back as it was when that one began.
+- **Keep** (k) ends the innermost, and its changes now belong to the one around it, or are ordinary
+  work. A key or a button that can't apply does nothing.
+- **A mark** of one, two or three dots is on each cell whose number differs from when an open
+  supposition began, even if it's now blank. It's the mark of the innermost such supposition, and is
+  in the cell's spoken name.
+- **A line by the pad** says how many are open, and the first of these that the page finds: a grid is
+  out of order, rewinding objects, replaying objects, or the board is full but unsolved. Otherwise
+  nothing has broken yet. It never looks at the answer, and nothing is dropped for you.
+- **Undo** and Redo take Suppose, Keep and Drop as one step each. Like any move, each closes a hint
+  and parts two digits.
+- **Hint** points out an unmarked wrong entry first, and then the wrong entry with the lowest mark.
+  For that one, its button drops that supposition and any inside it, as one step. What a hint writes
+  or erases belongs to the innermost supposition.
+- **Winning** keeps them all. **Start over** clears them too, and its question says so.
+- They're **saved** with their shift, so they can be kept or dropped after a reload, or in another
+  tab. Older saves and links have none.
+- **On a phone,** at 360 by 740, the grids, the whole pad and the line fit on the screen together once
+  the header has scrolled away. Suppose brings them into view.
+
+### Choices
+
 The brief left these choices open:
 
 - The rack's shape is always shown. A puzzle has at least one clue in each grid, and no grid is more
@@ -56,6 +83,9 @@ The owner asks that these always hold:
 
 - Start over never clears your work or your tick unless you've agreed.
 - With Notes on, how fast you type never changes which notes you get.
+- Drop gives back exactly the numbers and notes that you had when you pressed that Suppose, whatever
+  you did inside it, and even after a reload.
+- Suppose and Keep never change a number or a note.
 - Every shift is the puzzle that it was, and your saved work still opens.
 
 **Proved,** by `stet prove`, for any number of pans. A proof says nothing of a call that panics or
