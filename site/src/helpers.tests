@@ -65,3 +65,20 @@ pub fn is_on_phone(tab: BrowserTab, selector: Str) -> Bool {
   screen = BoundingBox { x: 0.0, y: 0.0, width: 360.0, height: 740.0 }
   tab.bounding_boxes(css(selector)).all(box => is_inside(box, screen))
 }
+
+// Lunch 3, with three right entries. Its rack is 1 3 / 2 6 / 4 7 / 5, its log is 1 2 / 3 5 / 4 6 / 7,
+// and its order is 5 7 4 2 6 3 1.
+pub fn lunch_tab() -> BrowserTab {
+  tab = open_tab("/?shift=lunch-3")
+  for (grid, index, number) in [("rack", 0, 1), ("log", 0, 1), ("log", 1, 2)] {
+    fill(tab, grid, index, number)
+  }
+
+  tab
+}
+
+pub const lunch_begun = "1 . . . 4 . . / 1 2 3 . . . . / . . . . 6 . 1"
+
+pub fn all_drawn(tab: BrowserTab) -> Text {
+  ["rack", "log", "order"].map(grid => drawn(tab, grid)).join(" / ")
+}

@@ -6,7 +6,7 @@ import ./rules/digits
 import ./session { Checkpoint }
 import ./views/play
 
-pub type Action = move(Direction) | erase | notes | hint | undo | redo
+pub type Action = move(Direction) | erase | notes | hint | suppose | keep | drop | undo | redo
 
 pub const commands: List<Command<Action>> = [
   Command { id: :move(:left), label: "Move left", keys: "left" },
@@ -16,6 +16,9 @@ pub const commands: List<Command<Action>> = [
   Command { id: :erase, label: "Erase", keys: "backspace" },
   Command { id: :notes, label: "Switch between notes and ink", keys: "n" },
   Command { id: :hint, label: "Hint, and again for more", keys: "h" },
+  Command { id: :suppose, label: "Suppose", keys: "s" },
+  Command { id: :keep, label: "Keep the innermost supposition", keys: "k" },
+  Command { id: :drop, label: "Drop the innermost supposition", keys: "d" },
   Command { id: :undo, label: "Undo", keys: "mod+z" },
   Command { id: :redo, label: "Redo", keys: "mod+shift+z" },
 ]
@@ -25,8 +28,9 @@ var listener = Listener()
 pub fn press(event: KeyEvent) {
   if event.in_text_field or session.is_solved { return }
   if @listener.press(event, commands) is some(action) {
-    // A key that's held down mustn't run through every hint, or flicker between notes and ink.
-    if not (event.repeat and action is :hint | :notes) { run(action) }
+    // A key that's held down mustn't run through every hint or supposition, or flicker between
+    // notes and ink.
+    if not (event.repeat and action is :hint | :notes | :suppose | :keep | :drop) { run(action) }
     return
   }
 
@@ -54,6 +58,9 @@ fn run(action: Action) {
     :erase => session.erase()
     :notes => session.toggle_noting()
     :hint => session.take_hint()
+    :suppose => session.suppose()
+    :keep => session.keep()
+    :drop => session.drop()
     :undo => session.undo()
     :redo => session.redo()
   }

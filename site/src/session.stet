@@ -3,6 +3,7 @@ import router
 import storage
 import extra/undo { History }
 import widgets/dialog
+import ./rules/attempt { Attempt }
 import ./rules/board { Cell, Guess }
 import ./rules/game { Game, Hint }
 import ./rules/progress { Progress, Shift, ShiftNumber, sheet_of }
@@ -18,7 +19,8 @@ live saved =
 pub live progress = @saved.value
 
 pub var shift = first_shift()
-pub var game = saved_game(@shift)
+pub var attempt = Attempt(saved_game(@shift))
+pub live game = @attempt.game
 pub var selected = first_blank(@game)
 pub var is_noting = false
 
@@ -29,10 +31,14 @@ pub var is_hint_explained = false
 
 // This goes up with every change to the game, so that others can tell whether there has been one.
 pub var moves = 0
-var history = History<Game>.new()
+var history = History<Attempt>.new()
 
 pub live is_solved = @game.board.is_solved()
-pub live is_untouched = @game.board == @game.puzzle.clues and @game.notes.is_empty()
+pub live is_supposing = @attempt.open_count() > 0
+
+pub live is_untouched =
+  @game.board == @game.puzzle.clues and @game.notes.is_empty() and not @is_supposing
+
 pub live misplaced = survey.misplaced(@game.board)
 pub live can_undo = @history.can_undo() and not @is_solved
 pub live can_redo = @history.can_redo() and not @is_solved
@@ -71,7 +77,7 @@ task take_in_earlier_work {
 pub fn open(take wanted: Shift) {
   if wanted == @shift { return }
   @shift = wanted
-  adopt(saved_game(@shift))
+  adopt(Attempt(saved_game(@shift)))
   @selected = first_blank(@game)
   @is_noting = false
 }
@@ -84,12 +90,12 @@ pub fn go_to_number(wanted: Int) {
 // Another tab may have played this same shift.
 fn catch_up() {
   sheet = @progress.sheet(@shift)
-  if sheet != sheet_of(@game) { adopt(sheet.played_on(@game.puzzle)) }
+  if sheet != sheet_of(@game) { adopt(Attempt(sheet.played_on(@game.puzzle))) }
 }
 
 // Takes up a game that the moves in the history didn't lead to.
-fn adopt(take other: Game) {
-  @game = other
+fn adopt(take other: Attempt) {
+  @attempt = other
   @history.clear()
   @has_just_won = false
   close_hint()
@@ -103,9 +109,10 @@ pub action ask_to_start_over() {
   skip if running
 
   tick = if @is_solved { ", and your tick for solving it" } else { "" }
+  suppositions = if @is_supposing { " Your open suppositions go too." } else { "" }
   is_agreed = await dialog.confirm(
     "Start {@shift.level.title} {@shift.number} over?",
-    detail: "This clears every number and note that you’ve written in this shift{tick}.",
+    detail: "This clears every number and note that you’ve written in this shift{tick}.{suppositions}",
     accept: "Clear and start over",
     decline: "Keep my work",
     is_destructive: true,
@@ -116,7 +123,8 @@ pub action ask_to_start_over() {
 
 // Undo brings the work back, even if the puzzle was solved.
 pub fn start_over() {
-  @history.record(replace(edit @game, Game(@game.puzzle)))
+  fresh = Attempt(Game(@game.puzzle))
+  @history.record(replace(edit @attempt, fresh))
   @selected = first_blank(@game)
   changed()
 }
@@ -168,30 +176,40 @@ pub fn close_hint() {
   @is_hint_explained = false
 }
 
-// Makes a move, as one step for Undo. A solved game takes no more moves.
-fn move_to(take next: Game) {
-  if @is_solved or next == @game { return }
-  @history.record(replace(edit @game, next))
+pub fn suppose() { make_step(it => it.suppose()) }
+
+pub fn keep() { make_step(it => it.keep()) }
+
+pub fn drop() { make_step(it => it.drop()) }
+
+fn move_to(next: Game) { make_step(it => it.play(next)) }
+
+// Makes a change as one step for Undo, unless it changes nothing.
+fn make_step(change: fn(edit Attempt)) {
+  var next = copy @attempt
+  change(edit next)
+  if next == @attempt { return }
+  @history.record(replace(edit @attempt, next))
   changed()
 }
 
 pub fn undo() {
-  if @can_undo and @history.undo(edit @game) { changed() }
+  if @can_undo and @history.undo(edit @attempt) { changed() }
 }
 
 pub fn redo() {
-  if @can_redo and @history.redo(edit @game) { changed() }
+  if @can_redo and @history.redo(edit @attempt) { changed() }
 }
 
-// A game, with everything that Undo and Redo could make of it.
-pub type Checkpoint { game: Game, history: History<Game> }
+// An attempt, with everything that Undo and Redo could make of it.
+pub type Checkpoint { attempt: Attempt, history: History<Attempt> }
 
-pub fn checkpoint() -> Checkpoint { Checkpoint { game: @game, history: @history } }
+pub fn checkpoint() -> Checkpoint { Checkpoint { attempt: @attempt, history: @history } }
 
 // Unlike Undo, this leaves no trace of the moves since then.
 pub fn go_back_to(before: Checkpoint) {
-  if before.game == @game { return }
-  @game = before.game
+  if before.attempt == @attempt { return }
+  @attempt = before.attempt
   @history = before.history
   changed()
 }

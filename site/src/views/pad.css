@@ -1,5 +1,6 @@
 .keys { display: flex; flex-wrap: wrap; justify-content: center; gap: 0.3rem }
 .keys .key { width: min(clamp(2.75rem, 7.5dvh, 4.25rem), 100% / var(--pans) - 0.3rem) }
+.controls { display: flex; flex-wrap: wrap; justify-content: center; gap: 0.4rem 1rem }
 
 /* This label straddles the counter's edge, so the pad doesn't move as it comes and goes. */
 .cabinet { position: relative }
@@ -23,4 +24,6 @@
 
 @container (width < 36rem) {
   .long .key { width: min(3.3rem, 100% / round(up, var(--pans) / 2, 1) - 0.3rem) }
+  .controls { display: grid; grid-template-columns: repeat(5, minmax(0, 1fr)); gap: 0.4rem }
+  .controls .tools { display: contents }
 }

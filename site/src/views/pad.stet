@@ -23,23 +23,44 @@ pub view Pad() {
         </button>
       }
     </div>
-    <div class="tools">
-      <button aria-pressed={session.is_noting} on.click={session.toggle_noting()}>
-        <Icon name={icons.pencil}/>"Notes"
-      </button>
-      <button disabled={session.game.is_clue(session.selected)} on.click={session.erase()}>
-        <Icon name={icons.eraser}/>"Erase"
-      </button>
-      <button disabled={not session.can_undo} on.click={session.undo()}>
-        <Icon name={icons.undo_2}/>"Undo"
-      </button>
-      <button disabled={not session.can_redo} on.click={session.redo()}>
-        <Icon name={icons.redo_2}/>"Redo"
-      </button>
-      <button class="bright" disabled={session.hint is not none} on.click={session.take_hint()}>
-        <Icon name={icons.lightbulb}/>"Hint"
-      </button>
+    <div class="controls">
+      <Tools/>
+      <Supposing/>
     </div>
+  </div>
+}
+
+view Tools() {
+  <div class="tools">
+    <button aria-pressed={session.is_noting} on.click={session.toggle_noting()}>
+      <Icon name={icons.pencil}/>"Notes"
+    </button>
+    <button disabled={session.game.is_clue(session.selected)} on.click={session.erase()}>
+      <Icon name={icons.eraser}/>"Erase"
+    </button>
+    <button disabled={not session.can_undo} on.click={session.undo()}>
+      <Icon name={icons.undo_2}/>"Undo"
+    </button>
+    <button disabled={not session.can_redo} on.click={session.redo()}>
+      <Icon name={icons.redo_2}/>"Redo"
+    </button>
+    <button class="bright" disabled={session.hint is not none} on.click={session.take_hint()}>
+      <Icon name={icons.lightbulb}/>"Hint"
+    </button>
+  </div>
+}
+
+view Supposing() {
+  <div class="tools" role="group" aria-label="Suppositions">
+    <button disabled={not session.attempt.can_suppose()} on.click={session.suppose()}>
+      <Icon name={icons.git_branch}/>"Suppose"
+    </button>
+    <button disabled={not session.is_supposing} on.click={session.keep()}>
+      <Icon name={icons.check}/>"Keep"
+    </button>
+    <button disabled={not session.is_supposing} on.click={session.drop()}>
+      <Icon name={icons.x}/>"Drop"
+    </button>
   </div>
 }
 

@@ -25,6 +25,10 @@ test "on a phone, the selected cell's notes can all be read, and a full cell cou
   expect tab.texts(css("#selected-notes b")) == ["1, 2, 3, 5, 7, 8, 11, 12"]
   list = tab.bounding_box(css("#selected-notes b"))
   expect list.height >= 12.0 and not list.overlaps(pad) and tab.bounding_box(css(".keys")) == pad
+  expect is_on_phone(tab, "#selected-notes, #cell-rack-1, .keys, .tools:first-child button")
+
+  // The pad's last row is in view once the header has scrolled away.
+  tab.scroll_by(css(".counter"), 0.0, 100.0)
   expect is_on_phone(tab, "#selected-notes, #cell-rack-1, .cabinet")
   tab.click(cell("rack", 2))
   expect are_readable(tab, "rack") and shown(tab) == "1 2 3 5 7 +3"

@@ -1,0 +1,160 @@
+// Suppose, Keep and Drop, as a player meets them.
+import test_tabs { BrowserTab, css, open_tab }
+import ./helpers { all_drawn, cell, drawn, fill, lunch_begun, lunch_tab, solve_breakfast }
+
+with test_tabs
+
+fn has_none_open(tab: BrowserTab) -> Bool {
+  tab.is_enabled("Suppose") and tab.is_disabled("Keep") and tab.is_disabled("Drop")
+}
+
+test "a supposition is dropped, and Undo and Redo take that as one step" {
+  tab = lunch_tab()
+  expect has_none_open(tab)
+  tab.click("Suppose")
+  expect all_drawn(tab) == lunch_begun
+  fill(tab, "log", 5, 7)
+  tab.click("Drop")
+  expect all_drawn(tab) == lunch_begun and has_none_open(tab)
+  tab.click("Undo")
+  expect drawn(tab, "log") == "1 2 3 . . 7 ." and tab.is_enabled("Drop")
+  tab.click("Redo")
+  expect all_drawn(tab) == lunch_begun and has_none_open(tab)
+}
+
+test "Drop gives back what was overwritten, moved or erased" {
+  tab = lunch_tab()
+  for (index, pan) in [(1, 3), (2, 2)] { fill(tab, "rack", index, pan) }
+  tab.click(cell("rack", 3))
+  for key in ["n", "5", "6", "n", "s"] { tab.press(key) }
+  fill(tab, "rack", 1, 2)
+  for target in [cell("log", 1), "Erase", cell("rack", 3), "Erase", cell("rack", 6), "Notes"] {
+    tab.click(target)
+  }
+
+  tab.click("Note pan 7")
+  expect all_drawn(tab) == "1 2 . . 4 . . / 1 . 3 . . . . / . . . . 6 . 1"
+  expect tab.is_visible("Rack slot D: blank") and tab.is_visible("Rack slot G: maybe 7")
+  tab.click("Drop")
+  expect all_drawn(tab) == "1 3 2 . 4 . . / 1 2 3 . . . . / . . . . 6 . 1"
+  expect tab.is_visible("Rack slot D: maybe 5 or 6") and tab.is_visible("Rack slot G: blank")
+}
+
+test "three can be open, and one that's kept belongs to the one around it" {
+  tab = lunch_tab()
+  for (grid, index, number) in [("log", 5, 6), ("log", 6, 7), ("rack", 2, 5)] {
+    tab.press("s")
+    fill(tab, grid, index, number)
+  }
+
+  expect tab.is_disabled("Suppose")
+  for key in ["s", "d"] { tab.press(key) }
+  supposed = "1 . . . 4 . . / 1 2 3 . . 6 7 / . . . . 6 . 1"
+  expect all_drawn(tab) == supposed
+  tab.click("Keep")
+  expect all_drawn(tab) == supposed
+  tab.click("Drop")
+  expect all_drawn(tab) == lunch_begun and has_none_open(tab)
+  for key in ["ctrl+z", "k", "d", "k"] { tab.press(key) }
+  expect all_drawn(tab) == supposed and has_none_open(tab)
+
+  // The keys that did nothing left no step to undo.
+  for key in ["ctrl+z", "d"] { tab.press(key) }
+  expect all_drawn(tab) == lunch_begun
+}
+
+test "Start over takes suppositions too, once it has said so" {
+  tab = lunch_tab()
+  tab.click("Suppose")
+  for (grid, index) in [("rack", 0), ("log", 0), ("log", 1)] {
+    tab.click(cell(grid, index))
+    tab.click("Erase")
+  }
+
+  clues = ". . . . 4 . . / . . 3 . . . . / . . . . 6 . 1"
+  tab.click("Start over")
+  expect tab.texts(css("dialog p")) == [
+    "This clears every number and note that you’ve written in this shift. Your open suppositions go too.",
+  ]
+
+  tab.press(each("s", "d", "k"))
+  expect all_drawn(tab) == clues
+  tab.click("Clear and start over")
+  expect all_drawn(tab) == clues and has_none_open(tab) and tab.is_disabled("Start over")
+  for button in ["Undo", "Drop"] { tab.click(button) }
+  expect all_drawn(tab) == lunch_begun and has_none_open(tab)
+}
+
+test "winning keeps every supposition" {
+  tab = open_tab("/")
+  for _ in 0..2 { tab.click("Suppose") }
+  solve_breakfast(tab)
+  tab.press("d")
+  expect tab.is_visible("Spotless!") and tab.is_visible("Replay the shift")
+  tab.reload()
+  expect tab.is_visible("Spotless!") and tab.is_visible("Breakfast, 5 pans, 1 solved")
+  tab.click("Start over")
+  expect tab.has_text(css("dialog"), "your tick")
+    and not tab.has_text(css("dialog"), "suppositions")
+}
+
+test "each of the three parts two digits" {
+  tab = open_tab("/?shift=banquet-7")
+  tab.click(cell("rack", 7))
+  for key in ["1", "s", "2"] { tab.press(key) }
+  expect drawn(tab, "rack") == ". . 8 . . . . 2 . . . ."
+  tab.press("d")
+  expect drawn(tab, "rack") == ". . 8 . . . . 1 . . . ."
+  for key in ["s", "1", each("k", "d"), "2"] { tab.press(key) }
+  expect drawn(tab, "rack") == ". . 8 . . . . 2 . . . ."
+
+  // Two digits that are joined stay inside their supposition.
+  for key in ["s", "1", "2"] { tab.press(key) }
+  expect drawn(tab, "rack") == ". . 8 . . . . 12 . . . ."
+  tab.press("d")
+  expect drawn(tab, "rack") == ". . 8 . . . . 2 . . . ."
+}
+
+test "each closes a hint, unless it can't apply" {
+  tab = lunch_tab()
+  for key in ["h", "d", "k"] { tab.press(key) }
+  for key in ["s", "s", "k", "d"] {
+    expect tab.count(css("#hint")) == 1
+    tab.press(key)
+    expect tab.count(css("#hint")) == 0
+    tab.press("h")
+  }
+}
+
+fn hold(tab: BrowserTab, key: Str) {
+  tab.key_down(key)
+  for _ in 0..3 { tab.key_repeat(key) }
+  tab.key_up(key)
+}
+
+test "the keys don't repeat when they're held" {
+  tab = lunch_tab()
+  for _ in 0..3 {
+    expect tab.is_enabled("Suppose")
+    hold(tab, "s")
+  }
+
+  for key in ["d", "k", "d"] {
+    expect tab.is_enabled("Drop")
+    hold(tab, key)
+  }
+
+  expect has_none_open(tab)
+}
+
+test "nor do they act in a field, behind the guide, or with Ctrl, Alt or Command" {
+  key = each("s", "d", "k")
+  tab = open_tab("/")
+  tab.click("Suppose")
+  for held in ["ctrl", "alt", "meta"] { tab.press("{held}+{key}") }
+  tab.click("How to play")
+  for pressed in [key, "escape"] { tab.press(pressed) }
+  tab.press_in("Shift", key)
+  tab.click("Undo")
+  expect has_none_open(tab) and tab.is_disabled("Undo")
+}
