@@ -6,7 +6,7 @@ import widgets/dialog
 import ./rules/attempt { Attempt }
 import ./rules/board { Cell, Guess }
 import ./rules/game { Game, Hint }
-import ./rules/progress { Progress, Shift, ShiftNumber, sheet_of }
+import ./rules/progress { Progress, Shift, ShiftNumber, work_of }
 import ./rules/puzzle
 import ./rules/survey
 
@@ -19,7 +19,7 @@ live saved =
 pub live progress = @saved.value
 
 pub var shift = first_shift()
-pub var attempt = Attempt(saved_game(@shift))
+pub var attempt = saved_attempt(@shift)
 pub live game = @attempt.game
 pub var selected = first_blank(@game)
 pub var is_noting = false
@@ -48,8 +48,8 @@ fn first_shift() -> Shift {
   Shift.from_name(router.query("shift") else "") else @progress.latest(@progress.level)
 }
 
-fn saved_game(wanted: Shift) -> Game {
-  @progress.sheet(wanted).played_on(puzzle.generate(wanted.level, wanted.number))
+fn saved_attempt(wanted: Shift) -> Attempt {
+  @progress.work(wanted).played_on(puzzle.generate(wanted.level, wanted.number))
 }
 
 fn first_blank(game: Game) -> Cell {
@@ -77,7 +77,7 @@ task take_in_earlier_work {
 pub fn open(take wanted: Shift) {
   if wanted == @shift { return }
   @shift = wanted
-  adopt(Attempt(saved_game(@shift)))
+  adopt(saved_attempt(@shift))
   @selected = first_blank(@game)
   @is_noting = false
 }
@@ -89,8 +89,8 @@ pub fn go_to_number(wanted: Int) {
 
 // Another tab may have played this same shift.
 fn catch_up() {
-  sheet = @progress.sheet(@shift)
-  if sheet != sheet_of(@game) { adopt(Attempt(sheet.played_on(@game.puzzle))) }
+  latest = @progress.work(@shift).played_on(@game.puzzle)
+  if latest != @attempt { adopt(latest) }
 }
 
 // Takes up a game that the moves in the history didn't lead to.
@@ -218,6 +218,6 @@ fn changed() {
   @has_just_won = @is_solved
   close_hint()
   @moves += 1
-  (name, sheet) = (@shift.name(), sheet_of(@game))
-  @saved.change(it => it.sheets[name] = copy sheet)
+  (current, work) = (copy @shift, work_of(@attempt))
+  @saved.change(it => it.save(current, work))
 }

@@ -1,5 +1,5 @@
 // Suppose, Keep and Drop, as a player meets them.
-import test_tabs { BrowserTab, css, open_tab }
+import test_tabs { BrowserTab, css, open_tab, wait }
 import ./helpers { all_drawn, cell, drawn, fill, lunch_begun, lunch_tab, solve_breakfast }
 
 with test_tabs
@@ -22,7 +22,7 @@ test "a supposition is dropped, and Undo and Redo take that as one step" {
   expect all_drawn(tab) == lunch_begun and has_none_open(tab)
 }
 
-test "Drop gives back what was overwritten, moved or erased" {
+test "Drop gives back what was overwritten, moved or erased, even after a reload" {
   tab = lunch_tab()
   for (index, pan) in [(1, 3), (2, 2)] { fill(tab, "rack", index, pan) }
   tab.click(cell("rack", 3))
@@ -35,6 +35,10 @@ test "Drop gives back what was overwritten, moved or erased" {
   tab.click("Note pan 7")
   expect all_drawn(tab) == "1 2 . . 4 . . / 1 . 3 . . . . / . . . . 6 . 1"
   expect tab.is_visible("Rack slot D: blank") and tab.is_visible("Rack slot G: maybe 7")
+  tab.click("Next shift")
+  expect has_none_open(tab)
+  tab.click("Previous shift")
+  tab.reload()
   tab.click("Drop")
   expect all_drawn(tab) == "1 3 2 . 4 . . / 1 2 3 . . . . / . . . . 6 . 1"
   expect tab.is_visible("Rack slot D: maybe 5 or 6") and tab.is_visible("Rack slot G: blank")
@@ -157,4 +161,68 @@ test "nor do they act in a field, behind the guide, or with Ctrl, Alt or Command
   tab.press_in("Shift", key)
   tab.click("Undo")
   expect has_none_open(tab) and tab.is_disabled("Undo")
+}
+
+test "a supposition can be dropped in another tab" {
+  first = lunch_tab()
+  first.click("Suppose")
+  fill(first, "rack", 1, 2)
+  second = open_tab("/?shift=lunch-3")
+  expect drawn(second, "rack") == "1 2 . . 4 . ."
+  second.click("Drop")
+  wait(1s)
+  for tab in [first, second] { expect all_drawn(tab) == lunch_begun and has_none_open(tab) }
+}
+
+test "two tabs hear each other's Suppose and Keep, though no number changes" {
+  first = lunch_tab()
+  second = open_tab("/?shift=lunch-3")
+  for tab in [first, second, first] { tab.click("Suppose") }
+  wait(1s)
+  expect first.is_disabled("Suppose") and second.is_disabled("Suppose")
+  for tab in [second, first, second] { tab.click("Keep") }
+  wait(1s)
+  expect has_none_open(first) and has_none_open(second) and first.is_disabled("Undo")
+}
+
+// A browser that's killed may forget its last minute of saves, in every area but `:unsent`.
+test "all three outlast a browser that's killed, and a link carries none" {
+  tab = lunch_tab()
+  for pan in [2, 3, 5] {
+    tab.click("Suppose")
+    fill(tab, "rack", 1, pan)
+  }
+
+  tab.click("Copy a link to this shift")
+  expect (tab.copied() else "").ends_with("/?shift=lunch-3")
+  expect has_none_open(open_tab("/?shift=lunch-3", browser: "friend"))
+  for key in tab.stored_keys(:local) { tab.store(:local, key, none, is_heard: false) }
+  for shown in ["3", "2", "."] {
+    tab.reload()
+    tab.click("Drop")
+    expect drawn(tab, "rack") == "1 {shown} . . 4 . ."
+  }
+
+  expect has_none_open(tab)
+}
+
+test "an older save opens with none" {
+  tab = open_tab("/?shift=lunch-3")
+  text = `{"level":"lunch","numbers":{"lunch":3},"sheets":{"lunch-3":{"entries":[{"cell":{"grid":"rack","index":0},"number":1}],"notes":[],"is_solved":false}},"taken_in":{}}`
+  tab.store(:unsent, "dishwashers-rack", text)
+  tab.reload()
+  expect drawn(tab, "rack") == "1 . . . 4 . ." and has_none_open(tab)
+}
+
+// The page's last version knows nothing of suppositions, and saves only the shift's own sheet.
+test "a shift that was won in a tab with the last version has none left to drop" {
+  tab = open_tab("/")
+  solve_breakfast(tab)
+  won = tab.stored(:unsent, "dishwashers-rack") else ""
+  text = won.replace(`"sheets":{`, `"sheets":{"breakfast-1/1":{},`)
+  expect text != won
+  tab.store(:unsent, "dishwashers-rack", text)
+  tab.reload()
+  tab.press("d")
+  expect tab.is_visible("Spotless!") and tab.is_visible("Breakfast, 5 pans, 1 solved")
 }

@@ -1,5 +1,6 @@
 // What's kept between visits. A puzzle isn't saved, since its level and number make it again.
 import json { Json }
+import ./attempt { Attempt, most_open }
 import ./board { Board, Cell, Guess }
 import ./game { Game }
 import ./puzzle { Level, Puzzle }
@@ -93,6 +94,35 @@ pub proof fn reads_back(game: Game) {
   }
 }
 
+// A shift's own sheet, and one from when each of its open suppositions began.
+pub data Work { sheet: Sheet, starts: List<Sheet> }
+
+pub fn work_of(attempt: Attempt) -> Work {
+  Work { sheet: sheet_of(attempt.game), starts: attempt.starts.map(start => sheet_of(start)) }
+}
+
+// Suppositions are played back as moves too.
+pub fn Work.played_on(self, puzzle: Puzzle) -> Attempt {
+  claim result.game.puzzle == puzzle
+  claim result.starts.size <= @starts.size
+
+  var attempt = Attempt(Game(puzzle))
+  for start in @starts {
+    attempt.play(start.played_on(puzzle))
+    attempt.suppose()
+  }
+
+  attempt.play(@sheet.played_on(puzzle))
+  attempt
+}
+
+// An attempt that's saved comes back exactly, with all that Drop would give back.
+pub proof fn work_reads_back(attempt: Attempt) {
+  claim if work_of(attempt) returns work and work.played_on(attempt.game.puzzle) returns restored {
+    restored == attempt
+  }
+}
+
 pub data Progress {
   level: Level = :breakfast,
   // The shift that was last open at each level, by the level's name.
@@ -113,7 +143,30 @@ pub fn Progress.visit(edit self, shift: Shift) {
   @numbers[shift.level.name] = shift.number
 }
 
-pub fn Progress.sheet(self, shift: Shift) -> Sheet { @sheets.get(shift.name()) else Sheet {} }
+// A supposition's sheet is saved under a name such as "lunch-12/1". If it were a new field, a tab
+// that still has the page's last version would drop it from every shift, each time that it saved.
+fn start_name(shift: Shift, number: Int) -> Text { "{shift.name()}/{number}" }
+
+pub fn Progress.work(self, shift: Shift) -> Work {
+  var starts = List<Sheet>()
+  for number in 1..=most_open {
+    starts.push(@sheets.get(start_name(shift, number)) else break)
+  }
+
+  Work { sheet: @sheets.get(shift.name()) else Sheet {}, starts }
+}
+
+pub fn Progress.save(edit self, shift: Shift, work: Work) {
+  @sheets[shift.name()] = work.sheet
+  for number in 1..=most_open {
+    name = start_name(shift, number)
+    if work.starts.get(number - 1) is some(start) {
+      @sheets[name] = start
+    } else {
+      _ = @sheets.swap_remove(name)
+    }
+  }
+}
 
 // Takes each sheet that an earlier version of the page has changed, and leaves the others alone.
 pub fn Progress.take_in(edit self, earlier: Map<Text, Sheet>) {
@@ -139,6 +192,7 @@ test "a shift's name reads back" (shift: Shift) { expect Shift.from_name(shift.n
 test "other names are refused" {
   for name in [
     "", "lunch", "lunch-", "lunch-0", "lunch--1", "lunch-10000", "brunch-1", "lunch-1-2",
+    "lunch-1/2",
   ] {
     expect Shift.from_name(name) is none
   }
@@ -149,4 +203,18 @@ test "any sheet gives a game that keeps its clues, and is saved as it is" (sheet
   game = sheet.played_on(breakfast)
   expect game.board.rack[3] == 4 and game.board.order[4] == 3
   expect sheet_of(game).played_on(breakfast) == game
+}
+
+test "any work gives an attempt that's saved as it is, and leaves other shifts alone" (
+  earlier: Work,
+  work: Work,
+) {
+  breakfast = puzzle.generate(:breakfast, 1)
+  (shift, other) = (Shift { level: :breakfast, number: 1 }, Shift { level: :breakfast, number: 11 })
+  (before, after) = (earlier.played_on(breakfast), work.played_on(breakfast))
+  var progress = Progress {}
+  for saved in [shift, other] { progress.save(saved, work_of(before)) }
+  progress.save(shift, work_of(after))
+  expect progress.work(shift).played_on(breakfast) == after
+  expect progress.work(other).played_on(breakfast) == before
 }
