@@ -26,6 +26,7 @@
   --chosen: #f2a516;
   --wrong: light-dark(#c9302c, #ff8a80);
   --hinted: light-dark(#1877c9, #6cb9ff);
+  --supposed: light-dark(#7a35c2, #d3a6ff);
 }
 
 /* Everything is measured in rem, so this fills a large screen. */

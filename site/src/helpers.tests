@@ -82,3 +82,19 @@ pub const lunch_begun = "1 . . . 4 . . / 1 2 3 . . . . / . . . . 6 . 1"
 pub fn all_drawn(tab: BrowserTab) -> Text {
   ["rack", "log", "order"].map(grid => drawn(tab, grid)).join(" / ")
 }
+
+// The marked cells, each with its number of dots, as in "rack B 1, order A 3". Its spoken name has to
+// agree.
+pub fn marks(tab: BrowserTab) -> Text {
+  var found = List<Text>()
+  for grid in ["rack", "log", "order"] {
+    for index in 0..tab.count(css(".cell.in-{grid}")) {
+      dots = tab.count(css("#cell-{grid}-{index} .mark i"))
+      expect tab.name_of(cell(grid, index)).cut_text("supposition ").1?.first_bytes(1)
+        == (if dots > 0 { some("{dots}") } else { none })
+      if dots > 0 { found.push("{grid} {Char(u8(65 + index))} {dots}") }
+    }
+  }
+
+  found.join(", ")
+}

@@ -1,23 +1,28 @@
 // Suppose, Keep and Drop, as a player meets them.
 import test_tabs { BrowserTab, css, open_tab, wait }
-import ./helpers { all_drawn, cell, drawn, fill, lunch_begun, lunch_tab, solve_breakfast }
+import ./helpers { all_drawn, cell, drawn, fill, lunch_begun, lunch_tab, marks, solve_breakfast }
 
 with test_tabs
 
 fn has_none_open(tab: BrowserTab) -> Bool {
-  tab.is_enabled("Suppose") and tab.is_disabled("Keep") and tab.is_disabled("Drop")
+  tab.is_enabled("Suppose")
+    and tab.is_disabled("Keep")
+    and tab.is_disabled("Drop")
+    and tab.count(css(".mark")) == 0
 }
 
 test "a supposition is dropped, and Undo and Redo take that as one step" {
   tab = lunch_tab()
   expect has_none_open(tab)
   tab.click("Suppose")
-  expect all_drawn(tab) == lunch_begun
+  expect all_drawn(tab) == lunch_begun and marks(tab) == ""
   fill(tab, "log", 5, 7)
+  expect marks(tab) == "log F 1"
+  expect tab.is_visible("Log slot F: minute 7, changed in supposition 1")
   tab.click("Drop")
   expect all_drawn(tab) == lunch_begun and has_none_open(tab)
   tab.click("Undo")
-  expect drawn(tab, "log") == "1 2 3 . . 7 ." and tab.is_enabled("Drop")
+  expect drawn(tab, "log") == "1 2 3 . . 7 ." and marks(tab) == "log F 1"
   tab.click("Redo")
   expect all_drawn(tab) == lunch_begun and has_none_open(tab)
 }
@@ -35,6 +40,8 @@ test "Drop gives back what was overwritten, moved or erased, even after a reload
   tab.click("Note pan 7")
   expect all_drawn(tab) == "1 2 . . 4 . . / 1 . 3 . . . . / . . . . 6 . 1"
   expect tab.is_visible("Rack slot D: blank") and tab.is_visible("Rack slot G: maybe 7")
+  expect marks(tab) == "rack B 1, rack C 1, log B 1"
+  expect tab.is_visible("Rack slot C: blank, changed in supposition 1")
   tab.click("Next shift")
   expect has_none_open(tab)
   tab.click("Previous shift")
@@ -51,12 +58,12 @@ test "three can be open, and one that's kept belongs to the one around it" {
     fill(tab, grid, index, number)
   }
 
-  expect tab.is_disabled("Suppose")
+  expect marks(tab) == "rack C 3, log F 1, log G 2" and tab.is_disabled("Suppose")
   for key in ["s", "d"] { tab.press(key) }
   supposed = "1 . . . 4 . . / 1 2 3 . . 6 7 / . . . . 6 . 1"
   expect all_drawn(tab) == supposed
   tab.click("Keep")
-  expect all_drawn(tab) == supposed
+  expect all_drawn(tab) == supposed and marks(tab) == "log F 1, log G 1"
   tab.click("Drop")
   expect all_drawn(tab) == lunch_begun and has_none_open(tab)
   for key in ["ctrl+z", "k", "d", "k"] { tab.press(key) }
@@ -65,6 +72,23 @@ test "three can be open, and one that's kept belongs to the one around it" {
   // The keys that did nothing left no step to undo.
   for key in ["ctrl+z", "d"] { tab.press(key) }
   expect all_drawn(tab) == lunch_begun
+}
+
+test "a mark is that of the innermost supposition that began with another number there" {
+  tab = lunch_tab()
+  for (step, marked) in [
+    ("s2", "rack A 1"),
+    ("1", ""),
+    ("2s", "rack A 1"),
+    ("1", "rack A 2"),
+    ("s", "rack A 2"),
+    ("k", "rack A 2"),
+    ("k", ""),
+  ] {
+    tab.click(cell("rack", 0))
+    for key in step.chars { tab.press("{key}") }
+    expect marks(tab) == marked
+  }
 }
 
 test "Start over takes suppositions too, once it has said so" {
@@ -95,6 +119,7 @@ test "winning keeps every supposition" {
   solve_breakfast(tab)
   tab.press("d")
   expect tab.is_visible("Spotless!") and tab.is_visible("Replay the shift")
+  expect tab.count(css(".mark")) == 0
   tab.reload()
   expect tab.is_visible("Spotless!") and tab.is_visible("Breakfast, 5 pans, 1 solved")
   tab.click("Start over")
@@ -106,9 +131,9 @@ test "each of the three parts two digits" {
   tab = open_tab("/?shift=banquet-7")
   tab.click(cell("rack", 7))
   for key in ["1", "s", "2"] { tab.press(key) }
-  expect drawn(tab, "rack") == ". . 8 . . . . 2 . . . ."
+  expect drawn(tab, "rack") == ". . 8 . . . . 2 . . . ." and marks(tab) == "rack H 1"
   tab.press("d")
-  expect drawn(tab, "rack") == ". . 8 . . . . 1 . . . ."
+  expect drawn(tab, "rack") == ". . 8 . . . . 1 . . . ." and marks(tab) == ""
   for key in ["s", "1", each("k", "d"), "2"] { tab.press(key) }
   expect drawn(tab, "rack") == ". . 8 . . . . 2 . . . ."
 
@@ -169,6 +194,7 @@ test "a supposition can be dropped in another tab" {
   fill(first, "rack", 1, 2)
   second = open_tab("/?shift=lunch-3")
   expect drawn(second, "rack") == "1 2 . . 4 . ."
+  for tab in [first, second] { expect marks(tab) == "rack B 1" }
   second.click("Drop")
   wait(1s)
   for tab in [first, second] { expect all_drawn(tab) == lunch_begun and has_none_open(tab) }

@@ -1,4 +1,5 @@
 // A game with its open suppositions, which are numbered from 1, outermost first.
+import ./board { Cell }
 import ./game { Game }
 
 pub const most_open = 3
@@ -76,4 +77,18 @@ pub fn Attempt.drop(edit self) {
   }
 
   @drop_from(@open_count())
+}
+
+// The innermost open supposition that began with something else in this cell.
+pub fn Attempt.mark(self, cell: Cell) -> Int? {
+  require @game.board.has(cell)
+  claim (result is none) == every start in @starts { start.board.at(cell) == @game.board.at(cell) }
+  claim if result is some(number) {
+    1 <= number <= @starts.size
+      and @starts[number - 1].board.at(cell) != @game.board.at(cell)
+      and every start in @starts[number..] { start.board.at(cell) == @game.board.at(cell) }
+  }
+
+  at = try @starts.find_last_where(start => start.board.at(cell) != @game.board.at(cell))
+  at + 1
 }

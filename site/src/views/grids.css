@@ -37,6 +37,7 @@ h2 small { display: block; font: 400 0.8rem/1.3 var(--font-sans); color: var(--f
   --faint-ink: #b4bfb8;
   --wrong: #ff8a80;
   --hinted: #6cb9ff;
+  --supposed: #d3a6ff;
   border-color: var(--dark-wood);
   background: var(--slate);
   color: var(--chalk);

@@ -22,6 +22,7 @@
 }
 
 .clue::before { border-color: transparent; background: color-mix(in srgb, currentColor 13%, transparent) }
+.supposed::before { border: 2px dotted var(--supposed) }
 .cell > :global(svg) { position: absolute; inset: auto 0 0; height: 100cqw; scale: 0.94; transform-origin: bottom }
 .in-log:not(.clue) > :global(svg) { color: var(--yellow-chalk) }
 .in-log > :global(svg) { scale: 0.88; transform-origin: center }
@@ -35,6 +36,9 @@
   line-height: 1;
   color: var(--faint-ink);
 }
+
+/* A mark shares the strip above the notes with the letter. */
+.cell > :global(.mark) { position: absolute; top: 0; right: 0; font-size: max(10px, 19cqw) }
 
 .cell:hover::before { background: color-mix(in srgb, currentColor 9%, transparent) }
 .cell.linked::before { background: color-mix(in srgb, var(--chosen) 20%, transparent) }

@@ -4,6 +4,7 @@ import ../session
 import ../words
 import ./art
 import ./grids
+import ./mark { Mark }
 
 pub view Grids() {
   live shape = session.game.board.shelves()
@@ -24,11 +25,13 @@ pub view Grids() {
 view CellButton(cell: Cell) {
   live board = session.game.board
   live notes = session.game.notes_in(cell)
+  live mark = session.attempt.mark(cell)
 
   <button
     id={id_of(cell)}
     class="plain cell in-{cell.grid.name}"
     class.clue={session.game.is_clue(cell)}
+    class.supposed={@mark is not none}
     class.selected={cell == session.selected}
     class.linked={@board.are_linked(cell, session.selected)}
     class.hinted={session.hint?.cell() == cell}
@@ -43,6 +46,7 @@ view CellButton(cell: Cell) {
     } else if not @notes.is_empty() {
       <Notes notes={@notes}/>
     }
+    if @mark is some(number) { <Mark number={number}/> }
   </button>
 }
 
@@ -74,6 +78,7 @@ fn describe(cell: Cell) -> Text {
   }
 
   if game.is_clue(cell) { text += ", a clue" }
+  if session.attempt.mark(cell) is some(number) { text += ", changed in supposition {number}" }
   if session.misplaced.has(cell) { text += ", out of order" }
   text
 }

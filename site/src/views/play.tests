@@ -78,3 +78,23 @@ test "so do the notes in the log and the order" {
     expect are_readable(tab, grid)
   }
 }
+
+test "a blank cell's mark covers neither its notes nor its letter, on any screen" {
+  set_time_limit(2m)
+  tab = phone_tab("banquet-177")
+  for grid in ["rack", "order"] { note(tab, grid, "n1234567890-=n2") }
+  for _ in 0..3 { tab.press("s") }
+  for grid in ["rack", "order"] {
+    for target in [cell(grid, 1), "Erase"] { tab.click(target) }
+  }
+
+  for (width, height) in [(360, 740), (412, 900), (508, 900), (592, 600), (992, 600), (1280, 720)] {
+    tab.resize(width, height)
+    for grid in ["rack", "order"] {
+      mark = tab.bounding_box(css("#cell-{grid}-1 .mark"))
+      expect is_inside(mark, tab.bounding_box(cell(grid, 1))) and are_readable(tab, grid)
+      others = tab.bounding_boxes(css("#cell-{grid}-1 :is(.letter, .notes > *)"))
+      expect others.size > 5 and not others.any(other => other.overlaps(mark))
+    }
+  }
+}
