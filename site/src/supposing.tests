@@ -1,14 +1,17 @@
 // Suppose, Keep and Drop, as a player meets them.
+import random
 import test_tabs { BrowserTab, css, open_tab, wait }
 import ./helpers { all_drawn, cell, drawn, fill, lunch_begun, lunch_tab, marks, solve_breakfast }
 
 with test_tabs
 
+fn line(tab: BrowserTab) -> Text { tab.texts(css("#what-broke")).join("") }
+
 fn has_none_open(tab: BrowserTab) -> Bool {
   tab.is_enabled("Suppose")
     and tab.is_disabled("Keep")
     and tab.is_disabled("Drop")
-    and tab.count(css(".mark")) == 0
+    and tab.count(css(".mark, #what-broke")) == 0
 }
 
 test "a supposition is dropped, and Undo and Redo take that as one step" {
@@ -17,12 +20,13 @@ test "a supposition is dropped, and Undo and Redo take that as one step" {
   tab.click("Suppose")
   expect all_drawn(tab) == lunch_begun and marks(tab) == ""
   fill(tab, "log", 5, 7)
-  expect marks(tab) == "log F 1"
+  expect marks(tab) == "log F 1" and line(tab) == "1 supposition open. Rewinding objects."
   expect tab.is_visible("Log slot F: minute 7, changed in supposition 1")
   tab.click("Drop")
   expect all_drawn(tab) == lunch_begun and has_none_open(tab)
   tab.click("Undo")
   expect drawn(tab, "log") == "1 2 3 . . 7 ." and marks(tab) == "log F 1"
+  expect line(tab) == "1 supposition open. Rewinding objects."
   tab.click("Redo")
   expect all_drawn(tab) == lunch_begun and has_none_open(tab)
 }
@@ -59,7 +63,10 @@ test "three can be open, and one that's kept belongs to the one around it" {
   }
 
   expect marks(tab) == "rack C 3, log F 1, log G 2" and tab.is_disabled("Suppose")
-  for key in ["s", "d"] { tab.press(key) }
+  tab.press("s")
+  expect line(tab) == "3 suppositions open. The rack is out of order."
+  tab.press("d")
+  expect line(tab) == "2 suppositions open. Nothing has broken yet."
   supposed = "1 . . . 4 . . / 1 2 3 . . 6 7 / . . . . 6 . 1"
   expect all_drawn(tab) == supposed
   tab.click("Keep")
@@ -194,7 +201,11 @@ test "a supposition can be dropped in another tab" {
   fill(first, "rack", 1, 2)
   second = open_tab("/?shift=lunch-3")
   expect drawn(second, "rack") == "1 2 . . 4 . ."
-  for tab in [first, second] { expect marks(tab) == "rack B 1" }
+  for tab in [first, second] {
+    // The 2 is wrong, but only the answer shows that.
+    expect marks(tab) == "rack B 1" and line(tab) == "1 supposition open. Nothing has broken yet."
+  }
+
   second.click("Drop")
   wait(1s)
   for tab in [first, second] { expect all_drawn(tab) == lunch_begun and has_none_open(tab) }
@@ -251,4 +262,49 @@ test "a shift that was won in a tab with the last version has none left to drop"
   tab.reload()
   tab.press("d")
   expect tab.is_visible("Spotless!") and tab.is_visible("Breakfast, 5 pans, 1 solved")
+}
+
+test "the line gives the first thing that has broken, and drops nothing" {
+  tab = open_tab("/")
+  tab.click("Suppose")
+  for (entries, broken) in [
+    ([("order", 0, 5), ("order", 1, 2), ("order", 2, 1)].list(), "Replaying objects."),
+    ([("log", 4, 5), ("rack", 4, 5), ("rack", 1, 2)].list(), "Rewinding objects."),
+    ([("log", 0, 2), ("log", 1, 1)].list(), "The log is out of order."),
+    ([("rack", 0, 3)].list(), "The rack is out of order."),
+  ] {
+    for (grid, index, number) in entries { fill(tab, grid, index, number) }
+    expect line(tab) == "1 supposition open. {broken}"
+    expect tab.has_text(css("#replaying"), "one of your entries is wrong")
+  }
+}
+
+test "the line agrees with the cards beside the kitchen, whatever is written" {
+  set_time_limit(2m)
+  var rng = random.new(1), seen = Set<Text>()
+  tab = open_tab("/")
+  tab.click("Suppose")
+  for _ in 0..150 {
+    tab.click(cell(["rack", "log", "order", "order"][rng.below(4)], rng.below(5)))
+    tab.press(["1", "2", "3", "4", "5", "delete", "delete"][rng.below(7)])
+    expected = if tab.has_text(css("#status"), "The rack has to grow") {
+      "The rack is out of order."
+    } else if tab.has_text(css("#status"), "The log has to grow") {
+      "The log is out of order."
+    } else if tab.has_text(css("#rewinding"), "is wrong") {
+      "Rewinding objects."
+    } else if tab.has_text(css("#replaying"), "is wrong") {
+      "Replaying objects."
+    } else {
+      "Nothing has broken yet."
+    }
+
+    expect line(tab) == "1 supposition open. {expected}"
+    seen.add(expected)
+    if rng.chance(0.1) {
+      for key in ["d", "s"] { tab.press(key) }
+    }
+  }
+
+  expect seen.size == 5
 }

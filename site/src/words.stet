@@ -2,6 +2,7 @@
 import ./rules/board { Cell, Grid, Guess }
 import ./rules/film { Event }
 import ./rules/sketch { Piece }
+import ./rules/trouble { Trouble }
 
 // A slot has the same letter in the rack and in the log.
 pub fn letter(index: Int) -> Text { "{Char(u8(65 + index))}" }
@@ -40,6 +41,16 @@ pub fn piece_name(piece: Piece) -> Text {
   match piece {
     :sized(size) => "{size}"
     :unknown(index) => letter(index)
+  }
+}
+
+pub fn what_broke(trouble: Trouble?) -> Text {
+  match trouble {
+    some(:out_of_order(grid)) => "The {grid.name} is out of order."
+    some(:rewinding) => "Rewinding objects."
+    some(:replaying) => "Replaying objects."
+    some(:full_but_unsolved) => "The board is full but unsolved."
+    none => "Nothing has broken yet."
   }
 }
 

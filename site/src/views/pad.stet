@@ -1,5 +1,6 @@
 // The numbers to write in the selected cell, and the tools beside them.
 import icons { Icon }
+import ../rules/trouble
 import ../session
 import ../words
 import ./art
@@ -26,6 +27,11 @@ pub view Pad() {
     <div class="controls">
       <Tools/>
       <Supposing/>
+
+      // This is always there, so that the pad doesn't move as the line comes and goes.
+      <div class="outlook" role="status">
+        if session.is_supposing { <WhatBroke/> }
+      </div>
     </div>
   </div>
 }
@@ -62,6 +68,16 @@ view Supposing() {
       <Icon name={icons.x}/>"Drop"
     </button>
   </div>
+}
+
+view WhatBroke() {
+  live count = session.attempt.open_count()
+  live broken = trouble.first_on(session.game.board)
+
+  <p id="what-broke">
+    "{@count.with_noun("supposition", "suppositions")} open. "
+    <span class.broken={@broken is not none}>{words.what_broke(@broken)}</span>
+  </p>
 }
 
 // A cell's own notes are small, and it may not have room for them all.
