@@ -155,7 +155,7 @@ pub fn erase() {
 
 // A hint comes in stages: where to look, then why, and at last the move itself.
 pub fn take_hint() {
-  if @hint is none { @hint = @game.hint() } else { follow_hint() }
+  if @hint is none { @hint = @attempt.hint() } else { follow_hint() }
   if @hint is some(hint) { @selected = hint.cell() }
 }
 
@@ -163,6 +163,8 @@ fn follow_hint() {
   shown = @hint else return
   var next = copy @game
   match shown {
+    :mistake(guess) if @attempt.mark(guess.cell) is some(number) =>
+      return make_step(it => it.drop_from(number))
     :mistake(guess) => next.erase(guess.cell)
     :step(step, _) if @is_hint_explained => next.enter(step.guess())
     :step(_, _) => @is_hint_explained = true

@@ -1,7 +1,9 @@
 // Suppose, Keep and Drop, as a player meets them.
 import random
 import test_tabs { BrowserTab, css, open_tab, wait }
-import ./helpers { all_drawn, cell, drawn, fill, lunch_begun, lunch_tab, marks, solve_breakfast }
+import ./helpers {
+  all_drawn, cell, drawn, fill, lunch_begun, lunch_tab, marked, marks, solve_breakfast,
+}
 
 with test_tabs
 
@@ -83,7 +85,7 @@ test "three can be open, and one that's kept belongs to the one around it" {
 
 test "a mark is that of the innermost supposition that began with another number there" {
   tab = lunch_tab()
-  for (step, marked) in [
+  for (keys, expected) in [
     ("s2", "rack A 1"),
     ("1", ""),
     ("2s", "rack A 1"),
@@ -93,8 +95,8 @@ test "a mark is that of the innermost supposition that began with another number
     ("k", ""),
   ] {
     tab.click(cell("rack", 0))
-    for key in step.chars { tab.press("{key}") }
-    expect marks(tab) == marked
+    for key in keys.chars { tab.press("{key}") }
+    expect marks(tab) == expected
   }
 }
 
@@ -307,4 +309,46 @@ test "the line agrees with the cards beside the kitchen, whatever is written" {
   }
 
   expect seen.size == 5
+}
+
+test "a hint erases an unmarked mistake first, and then drops from the lowest wrong mark" {
+  tab = lunch_tab()
+  fill(tab, "order", 0, 2)
+  for (grid, index, number) in [("log", 5, 6), ("rack", 1, 2), ("rack", 6, 7)] {
+    tab.click("Suppose")
+    fill(tab, grid, index, number)
+  }
+
+  tab.click("Hint")
+  expect marked(tab, "hinted") == ["Minute 1 of the order: pan 2"]
+  tab.click("Erase it")
+  expect tab.is_visible("Minute 1 of the order: blank, changed in supposition 3")
+  tab.click("Hint")
+  expect marked(tab, "hinted") == ["Rack slot B: pan 2, changed in supposition 2"]
+  tab.click("Drop supposition 2 and any inside it")
+  expect all_drawn(tab) == "1 . . . 4 . . / 1 2 3 . . 6 . / 2 . . . 6 . 1"
+  expect line(tab).starts_with("1 supposition open.") and marks(tab) == "log F 1"
+  expect tab.count(css("#hint")) == 0
+  tab.click("Undo")
+  expect line(tab).starts_with("3 suppositions open.")
+  expect marks(tab) == "rack B 2, rack G 3, log F 1, order A 3"
+}
+
+test "the lowest mark comes first wherever its cell is" {
+  tab = lunch_tab()
+  for (grid, index, number) in [("order", 0, 2), ("rack", 1, 2)] {
+    tab.click("Suppose")
+    fill(tab, grid, index, number)
+  }
+
+  for _ in 0..2 { tab.press("h") }
+  expect all_drawn(tab) == lunch_begun and has_none_open(tab)
+}
+
+test "with nothing wrong, a hint fills a blank for the innermost supposition" {
+  tab = open_tab("/")
+  for key in ["s", "s", "h", "h", "h"] { tab.press(key) }
+  expect drawn(tab, "rack") == "1 . . 4 ." and marks(tab) == "rack A 2"
+  tab.click("Drop")
+  expect drawn(tab, "rack") == ". . . 4 ."
 }

@@ -1,6 +1,6 @@
 // A game with its open suppositions, which are numbered from 1, outermost first.
-import ./board { Cell }
-import ./game { Game }
+import ./board { Cell, Guess }
+import ./game { Game, Hint }
 
 pub const most_open = 3
 
@@ -91,4 +91,29 @@ pub fn Attempt.mark(self, cell: Cell) -> Int? {
 
   at = try @starts.find_last_where(start => start.board.at(cell) != @game.board.at(cell))
   at + 1
+}
+
+spec fn Attempt.is_wrong(self, guess: Guess) -> Bool {
+  @game.board.has(guess.cell)
+    and @game.board.at(guess.cell) == guess.number
+    and @game.puzzle.solution.at(guess.cell) != guess.number
+}
+
+// An unmarked mistake comes first, and then the one with the lowest mark.
+pub fn Attempt.hint(self) -> Hint? {
+  claim never panics except ["deep recursion"]
+  claim terminates
+  claim (result is some(:mistake(_))) == not @game.board.is_part_of(@game.puzzle.solution)
+  claim if result is some(:mistake(guess)) {
+    @is_wrong(guess) and every other: Guess {
+      if @is_wrong(other) { (@mark(guess.cell) else 0) <= (@mark(other.cell) else 0) }
+    }
+  } else {
+    result == @game.hint()
+  }
+
+  solution = @game.puzzle.solution
+  mistakes = @game.entries().filter(guess => solution.at(guess.cell) != guess.number)
+  first = mistakes.min_by(guess => @mark(guess.cell) else 0) else return @game.hint()
+  :mistake(first)
 }

@@ -92,8 +92,12 @@ pub view HintCard(hint: Hint) {
   </section>
 }
 
-fn next_label(hint: Hint) -> Str {
-  if hint is :mistake(_) { return "Erase it" }
+fn next_label(hint: Hint) -> Text {
+  if hint is :mistake(guess) {
+    number = session.attempt.mark(guess.cell) else return "Erase it"
+    return "Drop supposition {number} and any inside it"
+  }
+
   if session.is_hint_explained { "Fill it in" } else { "Show me why" }
 }
 
