@@ -17,7 +17,9 @@ aside { display: grid; grid-template-columns: minmax(0, 1fr); gap: 0.7rem }
 
 @media (width < 62rem) {
   main { grid-template-columns: minmax(0, 1fr); gap: 0.75rem }
-  .kitchen { min-height: 0 }
+
+  /* The margin leaves room for the pad's line to grow, after Suppose has scrolled to it. */
+  .kitchen { min-height: 0; scroll-margin-bottom: 0.9rem }
 }
 
 @media (width < 40rem) {

@@ -4,6 +4,7 @@ import ./rules/board { Cell }
 import ./rules/cursor { Direction }
 import ./rules/digits
 import ./session { Checkpoint }
+import ./views/pad
 import ./views/play
 
 pub type Action = move(Direction) | erase | notes | hint | suppose | keep | drop | undo | redo
@@ -58,7 +59,7 @@ fn run(action: Action) {
     :erase => session.erase()
     :notes => session.toggle_noting()
     :hint => session.take_hint()
-    :suppose => session.suppose()
+    :suppose => pad.suppose()
     :keep => session.keep()
     :drop => session.drop()
     :undo => session.undo()

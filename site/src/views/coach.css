@@ -24,7 +24,7 @@
   .hint header { display: contents }
   .hint h2 { grid-area: title }
   .hint header button { grid-area: close }
-  .hint > button { grid-area: next }
+  .hint > button { grid-area: next; height: auto; padding-block: 0.2rem; line-height: 1.2; white-space: normal }
 
   /* The shadow says that there's more below. A cover at the end of the words scrolls over it. */
   .words {

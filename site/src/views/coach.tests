@@ -146,6 +146,19 @@ test "a mistake is seen with its cell from anywhere on the page, however the hin
   }
 }
 
+test "a hint that drops a supposition is seen with its cell, and then the pad is back" {
+  set_time_limit(2m)
+  tab = phone_tab("dinner-17")
+  tab.click("Suppose")
+  fill(tab, "order", 6, 9)
+  tab.click("Hint")
+  expect_hint_in_view(tab)
+  expect not tab.overflows_horizontally(css("#hint"))
+    and not tab.overflows_horizontally(css("#hint > button"))
+  tab.click("Drop supposition 1 and any inside it")
+  expect is_on_phone(tab, ".kitchen")
+}
+
 test "a long explanation scrolls to its end, while its cell and its button stay put" {
   set_time_limit(2m)
   tab = phone_tab("dinner-9423")

@@ -58,7 +58,7 @@ view Tools() {
 
 view Supposing() {
   <div class="tools" role="group" aria-label="Suppositions">
-    <button disabled={not session.attempt.can_suppose()} on.click={session.suppose()}>
+    <button disabled={not session.attempt.can_suppose()} on.click={suppose()}>
       <Icon name={icons.git_branch}/>"Suppose"
     </button>
     <button disabled={not session.is_supposing} on.click={session.keep()}>
@@ -68,6 +68,13 @@ view Supposing() {
       <Icon name={icons.x}/>"Drop"
     </button>
   </div>
+}
+
+// On a phone, the grids, the pad and its line only fit together once the header has scrolled away.
+pub fn suppose() {
+  if not session.attempt.can_suppose() { return }
+  session.suppose()
+  Window.scroll_into_view("kitchen")
 }
 
 view WhatBroke() {
