@@ -9,6 +9,7 @@ h2 { margin: 0; font-size: 1.4rem }
 .points small { display: block; font: 0.8rem var(--font-sans); color: var(--faint-ink) }
 
 @media (width < 36rem) {
+  .guide :global([role="tablist"]) { justify-content: space-between; gap: 0.4rem }
   .points { grid-template-columns: 1fr; gap: 0.15rem }
   .points dd { margin-bottom: 0.7rem }
 }

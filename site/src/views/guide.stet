@@ -4,12 +4,14 @@ import widgets/dialog { Dialog }
 import widgets/shortcuts
 import widgets/tabs
 import ../keyboard
+import ./mark { Mark }
 import ./practice { Practice }
 
 table Topic | title: Str {
   rack      | "The rack"
   puzzle    | "The puzzle"
   tricks    | "Tricks"
+  suppose   | "Supposing"
   keys      | "Keys"
 }
 
@@ -37,6 +39,7 @@ pub view Guide(on.close) {
         :rack => <TheRack/>
         :puzzle => <ThePuzzle/>
         :tricks => <Tricks/>
+        :suppose => <Supposing/>
         :keys => <Keys/>
       }
     </tabs.Panel>
@@ -91,7 +94,8 @@ view Tricks() {
     <dd>"If you know how the order starts, put those pans away and see which slots fill."</dd>
     <dt>"Suppose " <small>"from Lunch on"</small></dt>
     <dd>
-      "With two or three possibilities left, try each, and rewind or replay until something breaks."
+      "With two or three possibilities left, try each, and rewind or replay until something breaks. "
+      "The Suppose button keeps a trial apart from your sure work."
     </dd>
     <dt>"Next minute " <small>"from Dinner on"</small></dt>
     <dd>
@@ -100,6 +104,49 @@ view Tricks() {
     <dt>"Next size " <small>"from Dinner on"</small></dt>
     <dd>
       "Pan 5 ends on a lower shelf than pan 4 exactly when it’s washed the earlier of the two. So it goes for any two sizes in a row."
+    </dd>
+  </dl>
+}
+
+view Supposing() {
+  <p class="lead">
+    "To try a possibility, press Suppose and play on. Up to three suppositions can be open, each "
+    "inside the last."
+  </p>
+  <dl class="points">
+    <dt>"Suppose " <kbd>"S"</kbd></dt>
+    <dd>"Opens one, and changes no number or note."</dd>
+    <dt>"Drop " <kbd>"D"</kbd></dt>
+    <dd>
+      "Ends the innermost, and puts every number and note back as it was when that one began."
+    </dd>
+    <dt>"Keep " <kbd>"K"</kbd></dt>
+    <dd>
+      "Ends the innermost. Its changes now belong to the one around it, or are ordinary work. "
+      "Winning keeps them all."
+    </dd>
+    <dt>
+      "Marks " for number in 1..=3 { <Mark number={number}/>" " }
+    </dt>
+    <dd>
+      "A cell whose number has changed is marked, even if it’s now blank. One, two or three dots "
+      "say which supposition changed it last."
+    </dd>
+    <dt>"What broke"</dt>
+    <dd>
+      "A line by the pad says how many are open, and whether a grid is out of order, rewinding or "
+      "replaying objects, or the board is full but unsolved. It never looks at the answer, so a "
+      "wrong guess may not have broken yet. Nothing is dropped for you."
+    </dd>
+    <dt>"Hint"</dt>
+    <dd>
+      "It points out an unmarked wrong entry first. For a marked one, it offers to drop that "
+      "supposition and any inside it."
+    </dd>
+    <dt>"Going back"</dt>
+    <dd>
+      "Suppose, Keep and Drop are each one step for Undo. Open suppositions are saved with their "
+      "shift, but aren’t in its link. Start over clears them too."
     </dd>
   </dl>
 }

@@ -1,5 +1,5 @@
 import test_tabs { BrowserTab, css, open_tab, wait }
-import ../helpers { drawn, spots }
+import ../helpers { drawn, is_on_phone, phone_tab, spots }
 
 with test_tabs
 
@@ -50,4 +50,15 @@ test "keys in the guide don't reach the puzzle, and Escape closes it" {
   expect tab.count(css("dialog")) == 0 and drawn(tab, "rack") == ". . . 4 ."
   tab.click("Try it on a practice rack")
   expect tab.is_visible("Pick a pan to wash. Try a large one, and then a smaller one.")
+}
+
+test "the guide explains supposing and its keys, and a phone has room for every topic" {
+  set_time_limit(2m)
+  tab = phone_tab("lunch-3")
+  for button in ["How to play", "Supposing"] { tab.click(button) }
+  expect tab.texts(css("dialog dt"))[..3] == ["Suppose S", "Drop D", "Keep K"]
+  expect tab.count(css("dialog .mark")) == 3 and is_on_phone(tab, "[role=tab]")
+  expect not tab.overflows_horizontally(css("[role=tablist]"))
+  tab.click("Keys")
+  expect tab.is_visible("Drop the innermost supposition")
 }
