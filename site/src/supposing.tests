@@ -352,3 +352,61 @@ test "with nothing wrong, a hint fills a blank for the innermost supposition" {
   tab.click("Drop")
   expect drawn(tab, "rack") == ". . . 4 ."
 }
+
+// The spoken names of the first three cells of the rack, which give their numbers and notes.
+fn work_shown(tab: BrowserTab) -> List<Text> {
+  List.filled_by(3, index => tab.name_of(cell("rack", index)).cut(',').0)
+}
+
+// A plain model remembers what was shown at each Suppose.
+data Remembered { shown: List<Text>, at_suppose: List<List<Text>> = [] }
+
+test "Drop shows what was there at its Suppose, through any moves, Undos and reloads" {
+  set_time_limit(5m)
+  var rng = random.new(1), drops = 0
+  tab = open_tab("/")
+  var model = Remembered { shown: work_shown(tab) }
+  var past = List<Remembered>(), future = List<Remembered>()
+  for _ in 0..300 {
+    key = [
+      "s", "s", "k", "d", "1", "2", "3", "2", "n", "delete", "undo", "redo", "reload",
+    ][rng.below(13)]
+    var next = copy model
+    match key {
+      "s" => if model.at_suppose.size < 3 { next.at_suppose.push(model.shown) }
+      "k" => _ = next.at_suppose.pop()
+      "d" => if next.at_suppose.pop() is some(shown) {
+        next.shown = shown
+        if shown != model.shown { drops += 1 }
+      }
+      else => {}
+    }
+
+    tab.click(cell("rack", rng.below(3)))
+    if key == "reload" {
+      tab.reload()
+      (past, future) = ([], [])
+    } else if key == "undo" {
+      tab.press("ctrl+z")
+      if past.pop() is some(earlier) { future.push(replace(edit model, earlier)) }
+    } else if key == "redo" {
+      tab.press("ctrl+shift+z")
+      if future.pop() is some(later) { past.push(replace(edit model, later)) }
+    } else {
+      before = tab.stored(:unsent, "dishwashers-rack")
+      tab.press(key)
+      if key is not "s" | "k" | "d" { next.shown = work_shown(tab) }
+
+      // A move may change only notes that are hidden.
+      if next != model or tab.stored(:unsent, "dishwashers-rack") != before {
+        past.push(replace(edit model, next))
+        future.clear()
+      }
+    }
+
+    expect work_shown(tab) == model.shown
+    expect (line(tab).first_bytes(1).to_int() else 0) == model.at_suppose.size
+  }
+
+  expect drops >= 5
+}
