@@ -66,8 +66,8 @@ pub fn is_on_phone(tab: BrowserTab, selector: Str) -> Bool {
   tab.bounding_boxes(css(selector)).all(box => is_inside(box, screen))
 }
 
-// Lunch 3, with three right entries. Its rack is 1 3 / 2 6 / 4 7 / 5, its log is 1 2 / 3 5 / 4 6 / 7,
-// and its order is 5 7 4 2 6 3 1.
+// Lunch 3, with three right entries. Its rack is 1 3 / 2 6 / 4 7 / 5, its log is 1 2 / 3 5 / 4 6 /
+// 7, and its order is 5 7 4 2 6 3 1.
 pub fn lunch_tab() -> BrowserTab {
   tab = open_tab("/?shift=lunch-3")
   for (grid, index, number) in [("rack", 0, 1), ("log", 0, 1), ("log", 1, 2)] {
@@ -83,8 +83,8 @@ pub fn all_drawn(tab: BrowserTab) -> Text {
   ["rack", "log", "order"].map(grid => drawn(tab, grid)).join(" / ")
 }
 
-// The marked cells, each with its number of dots, as in "rack B 1, order A 3". Its spoken name has to
-// agree.
+// The marked cells, each with its number of dots, as in "rack B 1, order A 3". Its spoken name has
+// to agree.
 pub fn marks(tab: BrowserTab) -> Text {
   var found = List<Text>()
   for grid in ["rack", "log", "order"] {

@@ -97,22 +97,43 @@ pub proof fn reads_back(game: Game) {
 // A shift's own sheet, and one from when each of its open suppositions began.
 pub data Work { sheet: Sheet, starts: List<Sheet> }
 
+spec fn Sheet.is_of(self, game: Game) -> Bool {
+  @notes == game.notes and @has_entries_of(game.board, game.puzzle.clues)
+}
+
+spec fn Work.is_of(self, attempt: Attempt) -> Bool {
+  @sheet.is_of(attempt.game)
+    and @starts.size == attempt.starts.size
+    and every at, start in @starts { start.is_of(attempt.starts[at]) }
+}
+
 pub fn work_of(attempt: Attempt) -> Work {
+  claim result.is_of(attempt)
+
   Work { sheet: sheet_of(attempt.game), starts: attempt.starts.map(start => sheet_of(start)) }
 }
 
 // Suppositions are played back as moves too.
 pub fn Work.played_on(self, puzzle: Puzzle) -> Attempt {
   claim result.game.puzzle == puzzle
-  claim result.starts.size <= @starts.size
-
-  var attempt = Attempt(Game(puzzle))
-  for start in @starts {
-    attempt.play(start.played_on(puzzle))
-    attempt.suppose()
+  claim every saved: Attempt {
+    if @is_of(saved) and saved.game.puzzle == puzzle { result == saved }
   }
 
-  attempt.play(@sheet.played_on(puzzle))
+  sheets = @starts + [@sheet]
+  var attempt = Attempt(sheets[0].played_on(puzzle))
+  for at in 0..@starts.size {
+    invariant every saved: Attempt {
+      if @is_of(saved) and saved.game.puzzle == puzzle {
+        attempt.starts == saved.starts[..at]
+          and attempt.game == (saved.starts.get(at) else saved.game)
+      }
+    }
+
+    attempt.suppose()
+    attempt.play(sheets[at + 1].played_on(puzzle))
+  }
+
   attempt
 }
 
@@ -157,8 +178,15 @@ pub fn Progress.work(self, shift: Shift) -> Work {
 }
 
 pub fn Progress.save(edit self, shift: Shift, work: Work) {
+  claim if work.starts.size <= most_open { @work(shift) == work }
+
   @sheets[shift.name()] = work.sheet
   for number in 1..=most_open {
+    invariant @sheets.get(shift.name()) == work.sheet
+    invariant every done in 1..number {
+      @sheets.get(start_name(shift, done)) == work.starts.get(done - 1)
+    }
+
     name = start_name(shift, number)
     if work.starts.get(number - 1) is some(start) {
       @sheets[name] = start

@@ -211,3 +211,12 @@ pub proof fn was_bumped(before: Shelves, after: Shelves, pan: Int, route: Route,
     if at <= from { other < after[shelf][place] } else { other > after[shelf][place] }
   }
 }
+
+// There's only one way to list a rack's slots in reading order.
+pub proof fn lists_one_way(a: List<Slot>, b: List<Slot>, shelves: Shelves) {
+  require lists_slots_of(a, shelves) and lists_slots_of(b, shelves)
+  claim a == b
+
+  // Each list has the other's next slot, and neither can have it any later.
+  prove every at in 0..a.size { a[at] == b[at] } by { prove b.has(a[at]) and a.has(b[at]) }
+}

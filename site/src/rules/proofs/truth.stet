@@ -118,3 +118,21 @@ pub proof fn explains_what_shows(shift: Kitchen, board: Board) {
   require shows(board, shift)
   claim explains(shift, board)
 }
+
+// A full board shows the shift that explains it.
+pub proof fn shows_when_full(shift: Kitchen, board: Board) {
+  require explains(shift, board) and board.is_full()
+  claim shows(board, shift)
+
+  has_shape(shift, board.slots)
+  shelves.lists_one_way(board.slots, shelves.slots_of(shift.rack), shift.rack)
+  prove every index, slot in board.slots {
+    board.rack[index] == shift.rack[slot.shelf][slot.place]
+      and board.log[index] == shift.log[slot.shelf][slot.place]
+      and board.order[index] == shift.order[index]
+  } by {
+    reads(shift, board.slots, Cell { grid: :rack, index })
+    reads(shift, board.slots, Cell { grid: :log, index })
+    reads(shift, board.slots, Cell { grid: :order, index })
+  }
+}
