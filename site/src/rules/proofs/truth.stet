@@ -124,7 +124,6 @@ pub proof fn shows_when_full(shift: Kitchen, board: Board) {
   require explains(shift, board) and board.is_full()
   claim shows(board, shift)
 
-  has_shape(shift, board.slots)
   shelves.lists_one_way(board.slots, shelves.slots_of(shift.rack), shift.rack)
   prove every index, slot in board.slots {
     board.rack[index] == shift.rack[slot.shelf][slot.place]
