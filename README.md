@@ -53,7 +53,8 @@ inside the last, numbered 1 to 3.
   in the cell's spoken name.
 - **A line by the pad** says how many are open, and the first of these that the page finds: a grid is
   out of order, rewinding objects, replaying objects, or the board is full but unsolved. Otherwise
-  nothing has broken yet. It never looks at the answer, and nothing is dropped for you.
+  nothing has broken yet. It never looks at the answer, and nothing is dropped for you. On a full,
+  unsolved board, one of the first three is always found first.
 - **Undo** and Redo take Suppose, Keep and Drop as one step each. Like any move, each closes a hint
   and parts two digits.
 - **Hint** points out an unmarked wrong entry first, and then the wrong entry with the lowest mark.
@@ -61,7 +62,8 @@ inside the last, numbered 1 to 3.
   or erases belongs to the innermost supposition.
 - **Winning** keeps them all. **Start over** clears them too, and its question says so.
 - They're **saved** with their shift, so they can be kept or dropped after a reload, or in another
-  tab. Older saves and links have none.
+  tab. Older saves and links have none. A tab that still has an older version of the page can't see
+  them, and leaves them open, so its moves belong to the innermost.
 - **On a phone,** at 360 by 740, the grids, the whole pad and the line fit on the screen together once
   the header has scrolled away. Suppose brings them into view.
 
@@ -135,8 +137,25 @@ never ends, except where it's said below that there's none.
 - The page starts a shift over only after a yes to a question. What the question says, that keeping
   the work is the default, and that no key plays behind it, are only tested.
 
-Apart from that last one, the proofs stop at site/src/rules. That the page passes them the right
-game, cell and number, and shows their answers, is only tested.
+*Suppositions*
+
+- Suppose and Keep change no number or note. Suppose remembers the game as it stands, unless three
+  are open or the puzzle is won. Keep forgets just the innermost.
+- No move changes what's remembered, except the one that wins, which leaves none open.
+- Drop gives back exactly the game that its Suppose remembered, and leaves the outer ones alone. So
+  does dropping several at once. With none open, it changes nothing.
+- A cell is marked just if its number differs from when an open supposition began, and has the mark
+  of the innermost such one.
+- Hint points out a wrong entry if there's one, and no other wrong entry has a lower mark, with
+  unmarked ones lowest. Otherwise it's the hint above. What its button then does is only tested.
+- If some washing order fits the board, the line finds nothing broken. Which trouble it names, on a
+  board that has one, is only tested.
+- The sheets that are saved for a shift read back as they were written, and give back exactly its
+  game and its open suppositions. That other shifts are left alone, and the browser's storing of
+  them, are only tested.
+
+Apart from the yes before Start over, the proofs stop at site/src/rules. That the page passes them
+the right game, cell and number, and shows their answers, is only tested.
 
 **Only tested.**
 
@@ -147,8 +166,9 @@ game, cell and number, and shows their answers, is only tested.
 - Everything that's drawn, said, heard or saved: the hints' words and sketches, the replay, the
   keys, Undo, links, and two tabs at once. Nobody has listened to the sound, and the tests only
   check when it's played.
-- The size and place of notes, on six screens, and what's in view during a hint at 360 by 740. Those
-  are measured in Chromium, and not on a real phone.
+- The size and place of notes and marks, on six screens. At 360 by 740, what's in view during a hint,
+  and after Suppose for each of the 31 shapes of rack. Those are measured in Chromium, and not on a
+  real phone.
 - The tests can't kill a browser, so they check that work is saved where a crash doesn't reach. A
   real kill has only been tried by hand.
 
@@ -161,6 +181,7 @@ Stet's pages are experimental, and this one has only been tried in Chromium.
 | rules/shelves, kitchen, board | The bumping rule, a shift, and the three grids |
 | rules/survey, rewind, replay, pairs | The four ways to reason about a partly filled board |
 | rules/hints, puzzle, game | The hint engine, the generator, and a player's moves |
+| rules/attempt, trouble | A game with its open suppositions, and what has broken on a board |
 | rules/truth, rules/proofs/ | What sound reasoning means, and the lemmas. None of it is in the page |
 | rules/film, sketch, cursor, digits, progress | The replay's beats, the diagrams, the arrow keys, two-digit numbers, and what's saved |
 | session, keyboard, projector, sound | The page's state |
