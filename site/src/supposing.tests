@@ -124,11 +124,13 @@ test "Start over takes suppositions too, once it has said so" {
 
 test "winning keeps every supposition" {
   tab = open_tab("/")
+  tab.click("Turn the sound off")
   for _ in 0..2 { tab.click("Suppose") }
   solve_breakfast(tab)
   tab.press("d")
   expect tab.is_visible("Spotless!") and tab.is_visible("Replay the shift")
-  expect tab.count(css(".mark")) == 0
+  wait(2s)
+  expect tab.is_visible("Pause") and tab.count(css(".mark")) == 0
   tab.reload()
   expect tab.is_visible("Spotless!") and tab.is_visible("Breakfast, 5 pans, 1 solved")
   tab.click("Start over")
