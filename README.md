@@ -10,6 +10,10 @@ You get fragments of three records of a shift, and work out the rest:
 
 Then the shift is replayed, clatter and all. It's the Robinson–Schensted correspondence in an apron.
 
+**An open question for the owner.** Should Keep or Drop write a grid's last number? They change
+marks, so the ticket for that number would have them do it. But Keep must never change a number, and
+Drop must give back exactly what you had. Those rules are kept, so the blank waits for you.
+
 ## Playing
 
     stet run --watch    # serves it at http://127.0.0.1:8080, and needs Node 22.15 or later
@@ -39,6 +43,19 @@ answers. Work is saved in the browser, shift by shift, and outlasts a crash.
   can be a little taller than a phone's screen.
 - A hint for slot A says that it always has the smallest number.
 - Typing a shift that doesn't exist says how shifts are numbered, and leaves yours open.
+
+### A grid's last number
+
+When you or a hint write a number that leaves its grid with one blank and no marked cell, the page
+writes the missing number there, even if it's out of order. It's then an entry like any of yours, and
+can win the shift.
+
+- Moving a number within a full grid sets it off, so two numbers can be swapped in one move.
+- Nothing else does: not erasing, notes, a move in another grid, writing the number that a cell
+  already has, opening a shift, Undo, Redo, Suppose, Keep or Drop, even a hint's.
+- Your move and the page's number are one step for Undo and Redo. No note changes, the selection
+  stays where it was, and a screen reader is told which number went where.
+- Both digits of 10, 11 or 12 are one move. The second takes back all that the 1 did, even a win.
 
 ### Supposing
 
@@ -88,6 +105,9 @@ The owner asks that these always hold:
 - Drop gives back exactly the numbers and notes that you had when you pressed that Suppose, whatever
   you did inside it, and even after a reload.
 - Suppose and Keep never change a number or a note.
+- While all your entries are right, the number that the page writes is right.
+- The page writes only in a grid's one blank, and changes no other cell.
+- Unless it won the shift, one Undo takes back your move and the page's number together.
 - Every shift is the puzzle that it was, and your saved work still opens.
 
 **Proved,** by `stet prove`, for any number of pans. A proof says nothing of a call that panics or
