@@ -34,6 +34,22 @@ pub fn Attempt.play(edit self, take next: Game) {
   @game = next
 }
 
+// Writes a number in. If that leaves its grid with one blank and no mark, the grid's last number is
+// written too, and returned.
+pub fn Attempt.enter(edit self, guess: Guess) -> Guess? {
+  var next = copy @game
+  next.enter(guess)
+  if next == @game { return none }
+  @play(next)
+
+  grid = guess.cell.grid
+  if @game.board.cells_of(grid).any(cell => @mark(cell) is not none) { return none }
+  last = try @game.board.last_number(grid)
+  next.enter(last)
+  @play(next)
+  last
+}
+
 pub fn Attempt.can_suppose(self) -> Bool {
   @open_count() < most_open and not @game.board.is_solved()
 }

@@ -161,6 +161,13 @@ pub fn Board.unused(self, grid: Grid) -> List<Int> {
   List.filled_by(@pans(), at => at + 1).filter(number => not @entries(grid).has(some(number)))
 }
 
+// If a grid is down to one blank, that cell and the number that's left for it.
+pub fn Board.last_number(self, grid: Grid) -> Guess? {
+  index = try @entries(grid).find(none)
+  [number] = @unused(grid) else return none
+  Guess { cell: Cell { grid, index }, number }
+}
+
 // Whether cells of two different grids are about the same slot, the same pan or the same minute.
 pub fn Board.are_linked(self, a: Cell, b: Cell) -> Bool {
   match (a.grid, b.grid) {

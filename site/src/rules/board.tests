@@ -33,3 +33,11 @@ test "only one order solves a rack and a log" {
     expect board.is_solved() == (other == [3, 5, 1, 4, 2])
   }
 }
+
+test "only a grid with one blank has a last number, which needn't be in order" {
+  var board = masked(order, "135 26 47", "1.5 24 6.", "42.3615")
+  expect board.last_number(:rack) is none and board.last_number(:log) is none
+  expect board.last_number(:order) == Guess { cell: Cell { grid: :order, index: 2 }, number: 7 }
+  board.write(Cell { grid: :log, index: 1 }, 7)
+  expect board.last_number(:log) == Guess { cell: Cell { grid: :log, index: 6 }, number: 3 }
+}
