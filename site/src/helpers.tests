@@ -30,11 +30,12 @@ pub fn marked(tab: BrowserTab, class: Str) -> List<Text> {
   labels
 }
 
-// Solves the first breakfast, whose answer was worked out by hand.
+// Solves the first breakfast, whose answer was worked out by hand. The page writes each grid's last
+// number.
 pub fn solve_breakfast(tab: BrowserTab) {
-  for (index, pan) in [(0, 1), (1, 3), (2, 2), (4, 5)] { fill(tab, "rack", index, pan) }
-  for (index, minute) in [(0, 1), (1, 2), (4, 5)] { fill(tab, "log", index, minute) }
-  for index, pan in [2, 5, 1, 4] { fill(tab, "order", index, pan) }
+  for index, pan in [1, 3, 2] { fill(tab, "rack", index, pan) }
+  for index, minute in [1, 2] { fill(tab, "log", index, minute) }
+  for index, pan in [2, 5, 1] { fill(tab, "order", index, pan) }
 }
 
 // Where a show draws each pan, as slots across and down, or "-" for one that's hidden.

@@ -11,7 +11,7 @@ test "the arrows cross between the grids, and digits are written where they lead
   }
 
   expect drawn(tab, "rack") == "1 3 . 4 ."
-  expect drawn(tab, "log") == "1 . 3 4 5"
+  expect drawn(tab, "log") == "1 2 3 4 5"  // The page wrote the 2.
   expect drawn(tab, "order") == ". . . 4 3"
   expect tab.is_focused(cell("order", 3))
 }

@@ -142,9 +142,15 @@ pub fn can_write(number: Int) -> Bool {
 pub fn write(number: Int) {
   if not can_write(number) { return }
   guess = Guess { cell: @selected, number }
+  if not @is_noting { return enter(guess) }
   var next = copy @game
-  if @is_noting { next.toggle_note(guess) } else { next.enter(guess) }
+  next.toggle_note(guess)
   move_to(next)
+}
+
+// A number and any last number that follows from it are one step.
+fn enter(guess: Guess) {
+  make_step(it => { _ = it.enter(guess) })
 }
 
 pub fn erase() {
@@ -166,7 +172,7 @@ fn follow_hint() {
     :mistake(guess) if @attempt.mark(guess.cell) is some(number) =>
       return make_step(it => it.drop_from(number))
     :mistake(guess) => next.erase(guess.cell)
-    :step(step, _) if @is_hint_explained => next.enter(step.guess())
+    :step(step, _) if @is_hint_explained => return enter(step.guess())
     :step(_, _) => @is_hint_explained = true
   }
 
@@ -180,6 +186,8 @@ pub fn close_hint() {
 
 pub fn suppose() { make_step(it => it.suppose()) }
 
+// Keep and Drop may take a grid's marks away, but its last number isn't written. Keep must change
+// no number, and Drop must give back exactly what was there.
 pub fn keep() { make_step(it => it.keep()) }
 
 pub fn drop() { make_step(it => it.drop()) }

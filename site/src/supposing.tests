@@ -127,6 +127,13 @@ test "winning keeps every supposition" {
   tab.click("Turn the sound off")
   for _ in 0..2 { tab.click("Suppose") }
   solve_breakfast(tab)
+
+  // Every grid has a mark, so its last number is the player's to write.
+  for (grid, index, number) in [("rack", 4, 5), ("log", 4, 5), ("order", 3, 4)] {
+    expect tab.name_of(cell(grid, index)).ends_with("blank")
+    fill(tab, grid, index, number)
+  }
+
   tab.press("d")
   expect tab.is_visible("Spotless!") and tab.is_visible("Replay the shift")
   wait(2s)

@@ -61,6 +61,7 @@ test "the status counts the blanks, and says when a full board is wrong" {
   for (index, minute) in [(0, 1), (1, 2), (4, 5)] { fill(tab, "log", index, minute) }
   for (index, pan) in [(0, 1), (1, 3), (2, 2), (4, 5)] { fill(tab, "rack", index, pan) }
   for index, pan in [5, 2, 1] { fill(tab, "order", index, pan) }
+  for target in [cell("order", 3), "Erase"] { tab.click(target) }
   expect tab.texts(css("#status h2")) == ["Work out the shift: 1 blank left"]
   fill(tab, "order", 3, 4)
   expect tab.texts(css("#status h2")) == ["Not quite"]
@@ -113,7 +114,9 @@ test "the third banquet's first hint is that slot A always has the smallest pan"
 test "on a phone, each stage of each hint is seen with its cell, and then the pad is back" {
   set_time_limit(5m)
   tab = phone_tab(each("banquet-3", "dinner-17"))
-  for left in reverse 0..tab.count(css(".cell:not(.clue)")) {
+
+  // The page writes each grid's last number without a hint.
+  for left in reverse 0..tab.count(css(".cell:not(.clue)")) - 3 {
     tab.click("Hint")
     expect_hint_in_view(tab)
 

@@ -1,5 +1,5 @@
 import test_tabs { BrowserTab, css, open_tab }
-import ../helpers { fill }
+import ../helpers { cell, fill }
 
 with test_tabs
 
@@ -49,6 +49,7 @@ test "the rewinding rack says when it disagrees with the order" {
 test "the replaying rack follows the order up to its first blank, or its first clash" {
   tab = open_tab("/")
   for (index, pan) in [(0, 2), (1, 5), (3, 4)] { fill(tab, "order", index, pan) }
+  for target in [cell("order", 2), "Erase"] { tab.click(target) }
   expect sketched(tab, "replaying") == "After minute 2: 2 5"
   expect tab.has_text(css("#replaying"), "It filled the ringed slot.")
   for (index, pan) in [(0, 5), (1, 2), (2, 1)] { fill(tab, "order", index, pan) }
