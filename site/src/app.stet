@@ -14,6 +14,7 @@ import ./views/picker
 import ./views/play
 import ./views/scratch
 import ./views/show
+import ./words
 
 const config = site.Config { base: "./" }
 
@@ -62,6 +63,11 @@ view Page() {
         }
       </aside>
     </main>
+
+    // This is outside the kitchen, so that it's still there to be read when that number wins.
+    <p class="sr-only" id="last-number" role="status">
+      if session.last_number is some(last) { {words.written_for_you(last)} }
+    </p>
     if @is_guide_open { <guide.Guide on.close={@is_guide_open = false}/> }
     <dialog.ConfirmDialog/>
     <toasts.ToastList/>

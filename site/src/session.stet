@@ -29,6 +29,9 @@ pub var has_just_won = false
 pub var hint: Hint? = none
 pub var is_hint_explained = false
 
+// The grid's last number that the page wrote after the latest move, if it wrote one.
+pub var last_number: Guess? = none
+
 // This goes up with every change to the game, so that others can tell whether there has been one.
 pub var moves = 0
 var history = History<Attempt>.new()
@@ -98,6 +101,7 @@ fn adopt(take other: Attempt) {
   @attempt = other
   @history.clear()
   @has_just_won = false
+  @last_number = none
   close_hint()
   @moves += 1
 
@@ -150,7 +154,9 @@ pub fn write(number: Int) {
 
 // A number and any last number that follows from it are one step.
 fn enter(guess: Guess) {
-  make_step(it => { _ = it.enter(guess) })
+  var written: Guess? = none
+  make_step(it => { written = it.enter(guess) })
+  @last_number = written
 }
 
 pub fn erase() {
@@ -226,6 +232,7 @@ pub fn go_back_to(before: Checkpoint) {
 
 fn changed() {
   @has_just_won = @is_solved
+  @last_number = none
   close_hint()
   @moves += 1
   (current, work) = (copy @shift, work_of(@attempt))

@@ -28,6 +28,10 @@ pub fn statement(guess: Guess) -> Text {
   }
 }
 
+pub fn written_for_you(last: Guess) -> Text {
+  "The page wrote {number_name(last.cell.grid, last.number)} in {cell_name(last.cell)}."
+}
+
 // Lists alternatives, as in "2, 3 or 5".
 pub fn either(choices: [Text]) -> Text {
   last = choices.size - 1
