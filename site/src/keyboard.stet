@@ -27,8 +27,10 @@ pub const commands: List<Command<Action>> = [
 var listener = Listener()
 
 pub fn press(event: KeyEvent) {
-  if event.in_text_field or session.is_solved { return }
-  if @listener.press(event, commands) is some(action) {
+  if event.in_text_field { return }
+
+  // A shift that's won takes no more moves, but the 1 that won it may yet get a second digit.
+  if not session.is_solved and @listener.press(event, commands) is some(action) {
     // A key that's held down mustn't run through every hint or supposition, or flicker between
     // notes and ink.
     if not (event.repeat and action is :hint | :notes | :suppose | :keep | :drop) { run(action) }
@@ -76,10 +78,13 @@ var leading_one: LeadingOne? = none
 // plain 1 feel slow.
 fn type_number(number: Int, time: F64) {
   if @leading_one.take() is some(one) and joined_to(one, number, time) is some(joined) {
+    // A win took the cells off the screen, and the focus with them.
+    if session.is_solved { Window.focus(play.id_of(one.cell)) }
     session.go_back_to(one.before)
     return session.write(joined)
   }
 
+  if session.is_solved { return }
   if number != 1 or session.is_noting { return session.write(number) }
   before = session.checkpoint()
   session.write(1)
