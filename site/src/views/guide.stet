@@ -75,6 +75,12 @@ view ThePuzzle() {
       "Clues have a solid backing, and can’t be changed. If you write a number that you’ve used "
       "elsewhere in the same grid, it moves. Notes are for when you aren’t sure."
     </dd>
+    <dt>"The last number"</dt>
+    <dd>
+      "When writing a number leaves its grid with one blank and no supposition’s mark, the page "
+      "writes the missing number, even if it’s out of order. You can change it like any entry of "
+      "yours, and one Undo takes back both."
+    </dd>
   </dl>
 }
 

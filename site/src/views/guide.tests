@@ -52,6 +52,12 @@ test "keys in the guide don't reach the puzzle, and Escape closes it" {
   expect tab.is_visible("Pick a pan to wash. Try a large one, and then a smaller one.")
 }
 
+test "the guide explains a grid's last number" {
+  tab = guide_tab()
+  tab.click("The puzzle")
+  expect tab.has_text(css("dialog dd:last-child"), "the page writes the missing number")
+}
+
 test "the guide explains supposing and its keys, and a phone has room for every topic" {
   set_time_limit(2m)
   tab = phone_tab("lunch-3")
