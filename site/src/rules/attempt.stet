@@ -1,5 +1,5 @@
 // A game with its open suppositions, which are numbered from 1, outermost first.
-import ./board { Cell, Guess }
+import ./board { Board, Cell, Grid, Guess }
 import ./game { Game, Hint }
 
 pub const most_open = 3
@@ -34,20 +34,137 @@ pub fn Attempt.play(edit self, take next: Game) {
   @game = next
 }
 
+// What's in a cell once the player's own number has been written.
+spec fn left_by(guess: Guess, board: Board, cell: Cell) -> Int? {
+  if cell == guess.cell { return guess.number }
+  if cell.grid == guess.cell.grid and board.at(cell) == guess.number {
+    none
+  } else {
+    board.at(cell)
+  }
+}
+
+// Whether a guess leaves its grid with just this blank, and as each open supposition began.
+spec fn Attempt.leaves_only(self, guess: Guess, blank: Cell) -> Bool {
+  blank.grid == guess.cell.grid and @game.board.has(blank) and every cell: Cell {
+    if cell.grid == blank.grid and @game.board.has(cell) {
+      entry = left_by(guess, @game.board, cell)
+      (entry is none) == (cell == blank)
+        and every start in @starts { start.board.at(cell) == entry }
+    }
+  }
+}
+
+spec fn is_right_after(guess: Guess, game: Game) -> Bool {
+  every cell: Cell {
+    if game.board.has(cell) and left_by(guess, game.board, cell) is some(number) {
+      game.puzzle.solution.at(cell) == number
+    }
+  }
+}
+
 // Writes a number in. If that leaves its grid with one blank and no mark, the grid's last number is
 // written too, and returned.
 pub fn Attempt.enter(edit self, guess: Guess) -> Guess? {
+  spec before = old @game
+  spec is_move = before.accepts(guess)
+    and before.board.at(guess.cell) != guess.number
+    and not before.board.is_solved()
+  claim if not is_move { self == old self and result is none }
+  claim @game.puzzle == before.puzzle and @game.notes == before.notes
+  claim if not @game.board.is_solved() { @starts == old @starts }
+
+  // There's a last number just if the move leaves one blank and no mark, and it goes in that blank.
+  claim every cell: Cell {
+    if is_move {
+      (result?.cell == cell) == (old self).leaves_only(guess, cell)
+    }
+  }
+
+  // Every other cell is as the move left it.
+  claim every cell: Cell {
+    if is_move and before.board.has(cell) {
+      @game.board.at(cell)
+        == (if result?.cell == cell { result?.number } else { left_by(guess, before.board, cell) })
+    }
+  }
+
+  // Someone whose entries are all right is never given a wrong one.
+  claim if result is some(last) and is_right_after(guess, before) {
+    before.puzzle.solution.at(last.cell) == last.number
+  }
+
+  if not @game.accepts(guess) or @game.board.at(guess.cell) == guess.number { return none }
+  if @game.board.is_solved() { return none }
+  @write(guess)
+  prove every cell: Cell {
+    (old self).leaves_only(guess, cell)
+      == (cell.grid == guess.cell.grid
+        and @game.board.is_only_blank(cell)
+        and @is_unmarked(cell.grid))
+  } by {
+    if cell.grid == guess.cell.grid and @game.board.has(cell) and @game.board.at(cell) is none {
+      prove not @game.board.is_full()
+      prove @starts == old @starts
+      prove if (old self).leaves_only(guess, cell) { @is_unmarked(cell.grid) }
+      prove if @game.board.is_only_blank(cell) and @is_unmarked(cell.grid) {
+        (old self).leaves_only(guess, cell)
+      }
+    }
+  }
+
+  last = try @last_number(guess.cell.grid)
+  prove @game.board.is_open(last.cell, last.number)
+  prove @game.accepts(last) and not @game.board.is_solved()
+  prove if is_right_after(guess, before) { @game.puzzle.solution.at(last.cell) == last.number } by {
+    prove @game.board.is_part_of(@game.puzzle.solution)
+    if @game.puzzle.solution.at(last.cell) is some(number) {
+      board.has_room(@game.board, @game.puzzle.solution, last.cell, number)
+    }
+  }
+
+  @write(last)
+  last
+}
+
+fn Attempt.write(edit self, guess: Guess) {
+  proved require @game.accepts(guess) and not @game.board.is_solved()
+  claim @game.puzzle == old @game.puzzle and @game.notes == old @game.notes
+  claim if not @game.board.is_solved() { @starts == old @starts }
+  claim every cell: Cell {
+    if @game.board.has(cell) {
+      @game.board.at(cell) == left_by(guess, old @game.board, cell)
+    }
+  }
+
   var next = copy @game
   next.enter(guess)
-  if next == @game { return none }
   @play(next)
+}
 
-  grid = guess.cell.grid
+// A grid with a mark is still a trial, and is the player's to finish.
+fn Attempt.last_number(self, grid: Grid) -> Guess? {
+  claim every cell: Cell {
+    (result?.cell == cell)
+      == (cell.grid == grid and @game.board.is_only_blank(cell) and @is_unmarked(grid))
+  }
+
+  claim if result is some(last) {
+    every number: Int {
+      @game.board.is_open(last.cell, number) == (number == last.number)
+    }
+  }
+
   if @game.board.cells_of(grid).any(cell => @mark(cell) is not none) { return none }
-  last = try @game.board.last_number(grid)
-  next.enter(last)
-  @play(next)
-  last
+  @game.board.last_number(grid)
+}
+
+spec fn Attempt.is_unmarked(self, grid: Grid) -> Bool {
+  every cell: Cell {
+    if cell.grid == grid and @game.board.has(cell) {
+      every start in @starts { start.board.at(cell) == @game.board.at(cell) }
+    }
+  }
 }
 
 pub fn Attempt.can_suppose(self) -> Bool {

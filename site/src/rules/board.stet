@@ -161,11 +161,34 @@ pub fn Board.unused(self, grid: Grid) -> List<Int> {
   List.filled_by(@pans(), at => at + 1).filter(number => not @entries(grid).has(some(number)))
 }
 
+// Whether a cell is blank, and no other in its grid is.
+pub spec fn Board.is_only_blank(self, cell: Cell) -> Bool {
+  @has(cell) and @at(cell) is none and every other: Cell {
+    if other.grid == cell.grid and @has(other) and @at(other) is none { other == cell }
+  }
+}
+
 // If a grid is down to one blank, that cell and the number that's left for it.
 pub fn Board.last_number(self, grid: Grid) -> Guess? {
-  index = try @entries(grid).find(none)
-  [number] = @unused(grid) else return none
-  Guess { cell: Cell { grid, index }, number }
+  claim every cell: Cell {
+    (result?.cell == cell) == (cell.grid == grid and @is_only_blank(cell))
+  }
+
+  claim if result is some(last) {
+    every number: Int { @is_open(last.cell, number) == (number == last.number) }
+  }
+
+  cells = @cells_of(grid)
+  blank = try cells.first_where(cell => @at(cell) is none)
+  if cells.any(cell => cell != blank and @at(cell) is none) { return none }
+  prove every index, entry in @entries(grid) { (entry is none) == (index == blank.index) } by {
+    prove cells.has(Cell { grid, index })
+  }
+
+  proof lacks_one(@entries(grid), @pans())
+  number = @unused(grid)[0]
+  proof lacks_no_other(@entries(grid), @pans(), number)
+  Guess { cell: blank, number }
 }
 
 // Whether cells of two different grids are about the same slot, the same pan or the same minute.

@@ -42,3 +42,25 @@ proof fn shows_one(a: Board, first: Kitchen, b: Board, second: Kitchen) {
 
   kitchen.order_decides(first, second)
 }
+
+// A grid with one blank lacks a number, since the others can't hold them all.
+proof fn lacks_one(entries: [Int?], pans: Int) {
+  require is_tidy(entries, pans) and entries.has(none)
+  claim any number in 1..=pans { not entries.has(some(number)) }
+
+  if every number in 1..=pans { entries.has(some(number)) } {
+    pigeonhole(range_list(0, pans + 1), n => if n == 0 { none } else { some(n) }, entries)
+  }
+}
+
+// And it lacks no other, since with that one in the blank it would have them all.
+proof fn lacks_no_other(entries: [Int?], pans: Int, number: Int) {
+  require is_tidy(entries, pans) and 1 <= number <= pans and not entries.has(some(number))
+  require any blank in 0..pans {
+    every index, entry in entries { (entry is none) == (index == blank) }
+  }
+
+  claim every other in 1..=pans { other == number or entries.has(some(other)) }
+
+  pigeonhole_in_range(entries, entry => entry else number, 1, pans + 1)
+}
