@@ -156,6 +156,7 @@ fn Attempt.last_number(self, grid: Grid) -> Guess? {
   }
 
   if @game.board.cells_of(grid).any(cell => @mark(cell) is not none) { return none }
+  prove @is_unmarked(grid)
   @game.board.last_number(grid)
 }
 
