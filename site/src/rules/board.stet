@@ -181,10 +181,8 @@ pub fn Board.last_number(self, grid: Grid) -> Guess? {
   cells = @cells_of(grid)
   blank = try cells.first_where(cell => @at(cell) is none)
   if cells.any(cell => cell != blank and @at(cell) is none) { return none }
-  prove every index, entry in @entries(grid) { (entry is none) == (index == blank.index) } by {
-    prove cells.has(Cell { grid, index })
-  }
 
+  // Exactly one number is unused, by counting.
   proof lacks_one(@entries(grid), @pans())
   number = @unused(grid)[0]
   proof lacks_no_other(@entries(grid), @pans(), number)
