@@ -1,4 +1,5 @@
 // The number that the page writes in a grid's one blank, as a player meets it.
+import random
 import test_tabs { BrowserTab, css, open_tab, wait }
 import ./helpers { all_drawn, cell, drawn, fill, marked, marks, solve_breakfast }
 
@@ -198,4 +199,54 @@ test "a 1 that stands alone wins at once, and no later key takes that back" {
   for key in ["backspace", "delete", "ctrl+z"] { tab.press(key) }
   wait(2s)
   expect tab.is_visible("Pause") and tab.is_visible("Banquet, 12 pans, 1 solved")
+}
+
+// A plain model of the first breakfast's rack, with 0 for a blank, and of its open suppositions.
+data Model { rack: List<Int>, starts: List<List<Int>> = [] }
+
+fn Model.write(edit self, index: Int, pan: Int) {
+  if @rack[index] == pan { return }
+  if @rack.find(pan) is some(previous) { @rack[previous] = 0 }
+  @rack[index] = pan
+  if @rack.count(it => it == 0) != 1 or @starts.any(start => start != @rack) { return }
+  missing = 15 - @rack.sum()
+  @rack = @rack.map(it => if it == 0 { missing } else { it })
+}
+
+test "the rack agrees with a plain model, through moves, suppositions, Undos and reloads" {
+  set_time_limit(5m)
+  var rng = random.new(1), written = 0
+  tab = open_tab("/")
+  var model = Model { rack: [0, 0, 0, 4, 0] }
+  var past = List<Model>(), future = List<Model>()
+  for _ in 0..400 {
+    index = [0, 1, 2, 4][rng.below(4)]
+    key = [
+      "1", "2", "3", "5", "1", "2", "3", "5", "delete", "s", "k", "d", "ctrl+z", "ctrl+shift+z",
+      "reload",
+    ][rng.below(15)]
+    tab.click(cell("rack", index))
+    if key == "reload" { tab.reload() } else { tab.press(key) }
+    var next = copy model
+    match key {
+      "reload" => (past, future) = ([], [])
+      "ctrl+z" => if past.pop() is some(earlier) { future.push(replace(edit model, earlier)) }
+      "ctrl+shift+z" => if future.pop() is some(later) { past.push(replace(edit model, later)) }
+      "delete" => next.rack[index] = 0
+      "s" => if model.starts.size < 3 { next.starts.push(model.rack) }
+      "k" => _ = next.starts.pop()
+      "d" => if next.starts.pop() is some(start) { next.rack = start }
+      else => next.write(index, key.to_int() else panic("the other keys are digits"))
+    }
+
+    if not key.starts_with("ctrl") and next != model {
+      past.push(replace(edit model, next))
+      future.clear()
+    }
+
+    expect drawn(tab, "rack") == model.rack.map(pan => "{pan}").join(" ").replace("0", ".")
+    if told(tab) != "" { written += 1 }
+  }
+
+  expect written >= 20
 }
