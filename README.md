@@ -147,8 +147,9 @@ never ends, except where it's said below that there's none.
 - No grid of a board ever has a number twice, even in the middle of a game.
 - No move changes the puzzle, or erases, overwrites or moves a clue. The rules refuse a number only
   if it or its cell is out of range, or it would disturb a clue.
-- Writing changes just its cell, and the cell that had that number. Erasing takes just the cell's
-  number, or else its notes. A note changes no other note, and no number.
+- Apart from a grid's last number, writing changes just its cell, and the cell that had that number.
+  Erasing takes just the cell's number, or else its notes. A note changes no other note, and no
+  number.
 - The sheet that's saved for a game gives back exactly that game, on the same puzzle. Storing it is
   only tested.
 - Taking in work that an earlier version of the page saved replaces just the sheets that it changed.
@@ -156,6 +157,14 @@ never ends, except where it's said below that there's none.
   follows that rule, and makes one note of each key, is only tested.
 - The page starts a shift over only after a yes to a question. What the question says, that keeping
   the work is the default, and that no key plays behind it, are only tested.
+
+*A grid's last number*
+
+- Writing is followed by a last number exactly when it changes a cell, and leaves that grid with one
+  blank and no mark. The number goes in that blank, and no other cell or note changes.
+- If all your entries are right, so is that number.
+- That buttons, keys and hints all write this way, that one Undo takes back both numbers, and what a
+  screen reader is told, are only tested. No real screen reader has been tried.
 
 *Suppositions*
 
@@ -201,7 +210,7 @@ Stet's pages are experimental, and this one has only been tried in Chromium.
 | rules/shelves, kitchen, board | The bumping rule, a shift, and the three grids |
 | rules/survey, rewind, replay, pairs | The four ways to reason about a partly filled board |
 | rules/hints, puzzle, game | The hint engine, the generator, and a player's moves |
-| rules/attempt, trouble | A game with its open suppositions, and what has broken on a board |
+| rules/attempt, trouble | A game with its open suppositions, when a last number is written, and what has broken on a board |
 | rules/truth, rules/proofs/ | What sound reasoning means, and the lemmas. None of it is in the page |
 | rules/film, sketch, cursor, digits, progress | The replay's beats, the diagrams, the arrow keys, two-digit numbers, and what's saved |
 | session, keyboard, projector, sound | The page's state |
