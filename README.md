@@ -110,8 +110,10 @@ The owner asks that these always hold:
 - Unless it won the shift, one Undo takes back your move and the page's number together.
 - Every shift is the puzzle that it was, and your saved work still opens.
 
-**Proved,** by `stet prove`, for any number of pans. A proof says nothing of a call that panics or
-never ends, except where it's said below that there's none.
+**Proved,** by `stet prove`, for any number of pans. Apart from the yes before Start over, the proofs
+are about the game's rules, in site/src/rules. That the page's buttons and keys use those rules
+rightly, and that it shows their answers, is only tested. Nor does a proof rule out a panic or a
+hang, unless it says so.
 
 *The shift*
 
@@ -121,9 +123,8 @@ never ends, except where it's said below that there's none.
 - After any washing order, the rack and the log have the same shape, and both increase along rows
   and down columns. Each pan is on the rack once, and each minute is in the log once.
 - A board counts as solved exactly when it's full, and replaying its order gives both of its grids.
-- The replay's film starts in an empty kitchen, has every wash and bump in turn with the rack and
-  the log as they then stood, and ends on both grids exactly. Playing and drawing that film are only
-  tested.
+- The replay's steps start in an empty kitchen, have every wash and bump in turn with the rack and
+  the log as they then stood, and end on both grids exactly.
 
 *Puzzles and hints*
 
@@ -134,37 +135,33 @@ never ends, except where it's said below that there's none.
 - The engine's steps lead from a puzzle's clues to its whole solution. That holds because the
   generator runs the engine for every clue that it removes, and keeps the clue if the engine fails.
 - So a puzzle has exactly one answer.
-- There's a hint until the puzzle is solved. It points out a wrong entry if there's one, and is
-  otherwise a step of the engine that fills a blank rightly, and needs only numbers that are on the
-  board. Finding it always ends, and never panics, short of running out of stack or memory. Its
-  words and sketches are only tested.
-- If some washing order fits the board, no cell is found out of order, and neither scratch rack
-  says that an entry is wrong. Where rewinding stops for you to choose a way up, there are at least
-  two. That they notice wrong entries is only tested, and they don't notice every one. Hint does.
+- There's a hint until the puzzle is solved. It points out a wrong entry if there's one. Otherwise
+  it fills a blank rightly, from numbers that are already on the board. Finding it always ends, and
+  never panics, short of running out of stack or memory. The reason that it gives is only tested.
+- While your entries are right, no cell is called out of order, and neither the scratch racks nor
+  the line by the pad says that anything is wrong. What they say of wrong entries is only tested,
+  and they don't notice every one. Hint does.
+- When rewinding can't tell which chain of bumps filled a slot, it has at least two to choose from.
 
 *Moves*
 
 - No grid of a board ever has a number twice, even in the middle of a game.
-- No move changes the puzzle, or erases, overwrites or moves a clue. The rules refuse a number only
-  if it or its cell is out of range, or it would disturb a clue.
+- No move changes the puzzle, or erases, overwrites or moves a clue. Until you win, a number in ink
+  is refused only if it or its cell is out of range, or it would disturb a clue.
 - Apart from a grid's last number, writing changes just its cell, and the cell that had that number.
   Erasing takes just the cell's number, or else its notes. A note changes no other note, and no
   number.
-- The sheet that's saved for a game gives back exactly that game, on the same puzzle. Storing it is
-  only tested.
-- Taking in work that an earlier version of the page saved replaces just the sheets that it changed.
-- With Notes on, the rule for two-digit numbers never joins two keys, at any speed. That the keyboard
-  follows that rule, and makes one note of each key, is only tested.
-- The page starts a shift over only after a yes to a question. What the question says, that keeping
-  the work is the default, and that no key plays behind it, are only tested.
+- With Notes on, the rule for two-digit numbers never joins two keys, at any speed.
+- Start over clears a shift only after a yes to a question. What the question says, that keeping the
+  work is the default, and that no key plays behind it, are only tested.
 
 *A grid's last number*
 
 - Writing is followed by a last number exactly when it changes a cell, and leaves that grid with one
   blank and no mark. The number goes in that blank, and no other cell or note changes.
 - If all your entries are right, so is that number.
-- That buttons, keys and hints all write this way, that one Undo takes back both numbers, and what a
-  screen reader is told, are only tested. No real screen reader has been tried.
+- That one Undo takes back both numbers, and what a screen reader is told, are only tested. No real
+  screen reader has been tried.
 
 *Suppositions*
 
@@ -175,21 +172,19 @@ never ends, except where it's said below that there's none.
   does dropping several at once. With none open, it changes nothing.
 - A cell is marked just if its number differs from when an open supposition began, and has the mark
   of the innermost such one.
-- Hint points out a wrong entry if there's one, and no other wrong entry has a lower mark, with
-  unmarked ones lowest. Otherwise it's the hint above. What its button then does is only tested.
-- If some washing order fits the board, the line finds nothing broken. Which trouble it names, on a
-  board that has one, is only tested.
-- The sheets that are saved for a shift read back as they were written, and give back exactly its
-  game and its open suppositions. That other shifts are left alone, and the browser's storing of
-  them, are only tested.
+- Of several wrong entries, Hint points out an unmarked one, or else one with the lowest mark.
 
-Apart from the yes before Start over, the proofs stop at site/src/rules. That the page passes them
-the right game, cell and number, and shows their answers, is only tested.
+*Saved work*
+
+- What's saved for a shift gives back exactly its numbers, its notes and its open suppositions.
+- Work from an earlier version of the page replaces yours only in the shifts that it has changed.
+- The ticks, and that saving one shift leaves the others alone, are only tested. So is the browser's
+  keeping of what's saved, and that can fail while a second tab is opening (REVIEWS.md).
 
 **Only tested.**
 
 - Every one of the 39,996 shifts gets a puzzle, which fits the page and is the one that it has
-  always been. That's a native build. The page's own script is compared for the last shift of
+  always been. That test runs outside a browser. In the page, it's checked for the last shift of
   each level.
 - A puzzle has a fragment of each grid, which is checked as it's made.
 - Everything that's drawn, said, heard or saved: the hints' words and sketches, the replay, the
