@@ -60,3 +60,63 @@ shift and its tick.**
   their side.
 
 No other browser, real phone or screen reader was tried, and nobody listened to the sound.
+
+## 2027-01-09, a second look, at 7cd2bd3
+
+One more bug was found. It's akin to bug 1 above, but needs no second tab. It was seen in the site
+that `stet release` makes, in headless Chromium 156 with real key and mouse events. No code has
+changed since the review above, so its two bugs stand. They weren't tried again.
+
+### Bugs
+
+**3. After a crash, a key or a click while the page is loading loses the latest work for good, with
+just one tab.**
+
+- *Input.* As in bug 1, solve Breakfast 1 in a new profile, here with a move a second, and kill the
+  browser five seconds after the win. Start it on the same profile, begin to load `?shift=lunch-1` in
+  one tab, and 100 ms later type 1. Then open `?shift=breakfast-1`.
+- *The right answer.* Breakfast 1 is solved, and has its tick. README.md says that work "outlasts a
+  crash", and the key was a move in another shift.
+- *What it did.* Lunch 1 had its 1, but Breakfast 1 had only its clues, and Breakfast had "0 solved".
+  The page said nothing. Clicking Lunch while Banquet 3597 was loading did the same, in 2 of 3 tries.
+- *How often.* In 9 of 9 kills where the key came just before the page was first drawn, whether on
+  Lunch 1 or on Breakfast 1 itself. Nothing was lost in 18 where it came later or not at all. On a
+  busy machine, a key half a second into loading Banquet 3597 still lost the work. So a player would
+  meet it only rarely.
+
+### For the owner to decide
+
+- **The page is hard to read in a high-contrast theme.** This was seen with Chromium's emulation of
+  forced colors. In the light theme, a number that you write in the log is pale yellow on white, at
+  about 1.4 to 1. In both themes, a clue in the rack or the order looks just like your own entry, and
+  "See the striped slots" points to slots with no stripes. To see all three, write 3 and 2 in rack A
+  and B of Lunch 3, and 1 in log A.
+- **A tab with the page's first version can replace a solved shift.** Begin Lunch 3 in the page of
+  442c6da, and leave that tab open. Solve it in today's page, and then write one number in the old
+  tab. The solution and its tick are gone, with no question and no Undo. README.md allows this, and
+  it matters only if someone still has such a tab.
+- **Undo forgets Start over after 1,000 moves.** Solve Breakfast 1, Start over, and switch a note on
+  and off 1,000 times in all. Undo then stops at the empty board, though after 999 it brings back the
+  solution. README.md gives no such limit.
+
+### Tried, with nothing found
+
+- **Puzzles.** In Chromium, all 39,996 shifts show the same clues as the native build that
+  shifts.sh pins, and each opens in under a second. Each has just one answer, Dinners and Banquets
+  too, by a separate program that tries every rack and log.
+- **Hints.** About 10,300 hints in 800 shifts, from boards with right entries in random cells, all
+  fill the right number. A separate program checked the reasons that they give for sorting, replaying
+  and about 2,350 trials, and found none false. No trial that ends in "nothing fits" came up.
+- **The replay.** For 30 shapes of rack on five screens, each pan ends in its slot and nothing is cut
+  off at the sides. Two whole replays have the right captions. Their sound plays without clipping, and
+  muting silences it.
+- **Touch and keys.** A double tap on Start over doesn't agree to it, even where "Clear and start
+  over" appears under the finger. Quick taps on notes and Undo all count. Keys still work after the
+  focused button is disabled, and digits work with Shift.
+- **Saving.** Closing a tab straight after a move, two crashes in a row, and a reload or a close
+  while the page is loading after a crash. Blocked storage, which does warn. Sharing saves with
+  real builds of two earlier versions. With 2,000 solved Banquets saved, a move takes under 50 ms.
+- **Other settings.** Serving from a subfolder, and dark mode. With 24 px text a phone's grids and
+  pad no longer fit together, but the page doesn't scroll sideways.
+
+No other browser, real phone or screen reader was tried. The sound was measured, but not listened to.
