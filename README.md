@@ -26,7 +26,7 @@ only then fills the cell.
 There are four levels, of 5, 7, 9 and 12 pans. Each has shifts numbered from 1 to 9999, and a number
 always gives the same puzzle, so the address can be shared. Two numbers may give the same one too,
 most often at Breakfast, whose 9,999 shifts have only 1,453 different puzzles and 49 different
-answers. Work is saved in the browser, shift by shift, and outlasts a crash.
+answers.
 
 - **Start over** asks first, and says what it will clear, including a solved shift's tick. Enter or
   Escape keeps the work, and no key plays a move behind the question. If another tab changes that
@@ -43,6 +43,17 @@ answers. Work is saved in the browser, shift by shift, and outlasts a crash.
   can be a little taller than a phone's screen.
 - A hint for slot A says that it always has the smallest number.
 - Typing a shift that doesn't exist says how shifts are numbered, and leaves yours open.
+
+### Saved work
+
+Work is saved in the browser, shift by shift, and outlasts a crash.
+
+- The page appears once it has read your work. A key or a click before then is ignored.
+- Tabs on the same shift share their moves, and a move in one clears the others' Undo and Redo. If
+  two move at the same moment, the later save wins. Nothing else in one tab changes another's board.
+- A save takes a moment, and until it's done the browser asks before the tab is closed.
+- What an older version of the page saved still opens. A tab that still has that version can't see
+  newer work, and a move there may replace that shift's work, suppositions included.
 
 ### A grid's last number
 
@@ -79,8 +90,7 @@ inside the last, numbered 1 to 3.
   or erases belongs to the innermost supposition.
 - **Winning** keeps them all. **Start over** clears them too, and its question says so.
 - They're **saved** with their shift, so they can be kept or dropped after a reload, or in another
-  tab. Older saves and links have none. A tab that still has an older version of the page can't see
-  them, and leaves them open, so its moves belong to the innermost.
+  tab. A link has none.
 - **On a phone,** at 360 by 740, the grids, the whole pad and the line fit on the screen together once
   the header has scrolled away. Suppose brings them into view.
 
@@ -108,7 +118,10 @@ The owner asks that these always hold:
 - While all your entries are right, the number that the page writes is right.
 - The page writes only in a grid's one blank, and changes no other cell.
 - Unless it won the shift, one Undo takes back your move and the page's number together.
-- Every shift is the puzzle that it was, and your saved work still opens.
+- Opening a tab, or playing one shift, never costs you work or a tick in another shift, even after a
+  crash.
+- Every shift is the puzzle that it was, and your saved work still opens, with its ticks and
+  suppositions.
 
 **Proved,** by `stet prove`, for any number of pans. Apart from the yes before Start over, the proofs
 are about the game's rules, in site/src/rules. That the page's buttons and keys use those rules
@@ -177,9 +190,12 @@ hang, unless it says so.
 *Saved work*
 
 - What's saved for a shift gives back exactly its numbers, its notes and its open suppositions.
-- Work from an earlier version of the page replaces yours only in the shifts that it has changed.
-- The ticks, and that saving one shift leaves the others alone, are only tested. So is the browser's
-  keeping of what's saved, and that can fail while a second tab is opening (REVIEWS.md).
+- A shift's record gives back the work that was last saved in it, for as long as what an older
+  version has for that shift stays the same. That version's work opens if you haven't played on it.
+- A move that's made on a stale copy of an older version's work, as after a crash, changes nothing
+  that opens once the true copy is back.
+- Finding a shift's work in an older version's save, the ticks, that a move writes only its own
+  shift's record, and the browser's keeping of what's saved, are only tested.
 
 **Only tested.**
 
@@ -193,8 +209,9 @@ hang, unless it says so.
 - The size and place of notes and marks, on six screens. At 360 by 740, what's in view during a hint,
   and after Suppose for each of the 31 shapes of rack. Those are measured in Chromium, and not on a
   real phone.
-- The tests can't kill a browser, so they check that work is saved where a crash doesn't reach. A
-  real kill has only been tried by hand.
+- Coming back after Chromium has really been killed, and a move while another tab loads, by
+  site/test/crash.py and second_tab.py. Those need Python 3. A real kill of an older version, followed
+  by this one, has only been tried by hand, and the tests simulate it.
 
 Stet's pages are experimental, and this one has only been tried in Chromium.
 
@@ -208,7 +225,7 @@ Stet's pages are experimental, and this one has only been tried in Chromium.
 | rules/attempt, trouble | A game with its open suppositions, when a last number is written, and what has broken on a board |
 | rules/truth, rules/proofs/ | What sound reasoning means, and the lemmas. None of it is in the page |
 | rules/film, sketch, cursor, digits, progress | The replay's beats, the diagrams, the arrow keys, two-digit numbers, and what's saved |
-| session, keyboard, projector, sound | The page's state |
+| session, saving, keyboard, projector, sound | The page's state, and what the browser keeps |
 | explanation, words | What the hints and the captions say |
 | views/ | The HTML and SVG, each file with its own styles |
 

@@ -27,7 +27,8 @@ view Page() {
   var is_guide_open = false
   live has_dialog = @is_guide_open or session.ask_to_start_over.running
 
-  <div class="page" on.keydown={if not @has_dialog { keyboard.press(event) }}>
+  <div class="page" on.keydown={if session.is_ready and not @has_dialog { keyboard.press(event) }}>
+    if not session.is_ready { return }
     <header>
       <img class="logo" src="icon.svg" alt=""/>
       <h1>"The Dishwasher’s Rack"</h1>

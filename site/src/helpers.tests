@@ -1,4 +1,4 @@
-import test_tabs { BoundingBox, BrowserTab, css, open_tab }
+import test_tabs { BoundingBox, BrowserTab, TabStorageArea, css, open_tab }
 
 // A grid as it's drawn, with a dot for each blank.
 pub fn drawn(tab: BrowserTab, grid: Str) -> Text {
@@ -36,6 +36,26 @@ pub fn solve_breakfast(tab: BrowserTab) {
   for index, pan in [1, 3, 2] { fill(tab, "rack", index, pan) }
   for index, minute in [1, 2] { fill(tab, "log", index, minute) }
   for index, pan in [2, 5, 1] { fill(tab, "order", index, pan) }
+}
+
+// That answer, as earlier versions of the page saved it.
+pub fn won_sheet() -> Text {
+  var entries = List<Text>()
+  for (grid, numbers) in [("rack", "132.5"), ("log", "12..5"), ("order", "2514.")] {
+    for index, digit in numbers.bytes {
+      if digit == '.' { continue }
+      entries.push("\{\"cell\":\{\"grid\":\"{grid}\",\"index\":{index}},\"number\":{Char(digit)}}")
+    }
+  }
+
+  `{"entries":[ALL],"notes":[],"is_solved":true}`.replace("ALL", entries.join(","))
+}
+
+// A browser that's killed keeps its files, but may forget its latest texts.
+pub fn forget_texts(tab: BrowserTab) {
+  for area in [TabStorageArea.local, TabStorageArea.unsent] {
+    for key in tab.stored_keys(area) { tab.store(area, key, none, is_heard: false) }
+  }
 }
 
 // Where a show draws each pan, as slots across and down, or "-" for one that's hidden.

@@ -1,24 +1,18 @@
 // The game that's on the screen, and everything that the player can do to it.
 import router
-import storage
 import extra/undo { History }
 import widgets/dialog
 import ./rules/attempt { Attempt }
 import ./rules/board { Cell, Guess }
 import ./rules/game { Game, Hint }
-import ./rules/progress { Progress, Shift, ShiftNumber, work_of }
+import ./rules/progress { Shift, ShiftNumber, work_of }
 import ./rules/puzzle
 import ./rules/survey
+import ./saving
 
-// Only `:unsent` outlasts a browser that's killed. Earlier versions of the page save in `:local`.
-live earlier = storage.slot("dishwashers-rack", Progress {})
-
-live saved =
-  storage.slot("dishwashers-rack", @earlier.value, area: :unsent, on.outside_change: catch_up())
-
-pub live progress = @saved.value
-
-pub var shift = first_shift()
+// Until the saved work has been read, the page shows nothing and takes no moves.
+pub var is_ready = false
+pub var shift = linked_shift() else Shift { level: :breakfast, number: 1 }
 pub var attempt = saved_attempt(@shift)
 pub live game = @attempt.game
 pub var selected = first_blank(@game)
@@ -46,34 +40,38 @@ pub live misplaced = survey.misplaced(@game.board)
 pub live can_undo = @history.can_undo() and not @is_solved
 pub live can_redo = @history.can_redo() and not @is_solved
 
-// A link's shift comes before the one that was last played.
-fn first_shift() -> Shift {
-  Shift.from_name(router.query("shift") else "") else @progress.latest(@progress.level)
-}
+fn linked_shift() -> Shift? { Shift.from_name(router.query("shift") else "") }
 
 fn saved_attempt(wanted: Shift) -> Attempt {
-  @progress.work(wanted).played_on(puzzle.generate(wanted.level, wanted.number))
+  saving.work(wanted).played_on(puzzle.generate(wanted.level, wanted.number))
 }
 
 fn first_blank(game: Game) -> Cell {
   game.board.blanks().first() else Cell { grid: :rack, index: 0 }
 }
 
-// The address always names the open shift, so that it can be shared.
-task remember_shift {
-  restart on @shift
-
-  current = copy @shift
-  router.replace("?shift={current.name()}")
-  @saved.change(it => it.visit(current))
+// A link's shift comes before the one that was last played.
+task resume {
+  await until not saving.is_loading
+  open(linked_shift() else saving.latest_of_all())
+  catch_up()
+  @selected = first_blank(@game)
+  @is_ready = true
 }
 
-// An earlier version may still be open in another tab.
-task take_in_earlier_work {
-  restart on @earlier.value
+// The address always names the open shift, so that it can be shared.
+task remember_shift {
+  run while @is_ready
+  restart on @shift
 
-  sheets = copy @earlier.value.sheets
-  @saved.change(it => it.take_in(sheets))
+  router.replace("?shift={@shift.name()}")
+  saving.visit(@shift)
+}
+
+// Another tab may have played this same shift.
+task follow_other_tabs {
+  restart on saving.work(@shift)
+
   catch_up()
 }
 
@@ -90,9 +88,8 @@ pub fn go_to_number(wanted: Int) {
   open(Shift { ..@shift, number })
 }
 
-// Another tab may have played this same shift.
 fn catch_up() {
-  latest = @progress.work(@shift).played_on(@game.puzzle)
+  latest = saving.work(@shift).played_on(@game.puzzle)
   if latest != @attempt { adopt(latest) }
 }
 
@@ -235,6 +232,5 @@ fn changed() {
   @last_number = none
   close_hint()
   @moves += 1
-  (current, work) = (copy @shift, work_of(@attempt))
-  @saved.change(it => it.save(current, work))
+  saving.save(@shift, work_of(@attempt))
 }

@@ -1,5 +1,5 @@
 import test_tabs { TabStorageArea, css, open_blank_tab, open_tab, wait }
-import ./helpers { drawn, fill, solve_breakfast }
+import ./helpers { drawn, fill, forget_texts, solve_breakfast }
 
 with test_tabs
 
@@ -166,11 +166,10 @@ test "the game goes on when nothing can be saved" {
   expect drawn(tab, "rack") == "1 . . 4 5"
 }
 
-// A browser that's killed may forget its last minute of saves, in every area but `:unsent`.
 test "work outlasts a browser that's killed" {
   tab = open_tab("/")
   fill(tab, "rack", 0, 1)
-  for key in tab.stored_keys(:local) { tab.store(:local, key, none, is_heard: false) }
+  forget_texts(tab)
   tab.reload()
   expect drawn(tab, "rack") == "1 . . 4 ."
 }
@@ -179,6 +178,10 @@ test "storage that can't be read is a fresh start" {
   tab = open_tab("/")
   tab.store(:local, "dishwashers-rack", "not json")
   tab.store(:unsent, "dishwashers-rack", "not json")
+  for key in ["shifts/breakfast-1", "visits/any"] {
+    tab.store_file("dishwashers-rack-{key}", "not json".bytes)
+  }
+
   tab.reload()
   expect drawn(tab, "rack") == ". . . 4 ."
 }
@@ -198,7 +201,7 @@ test "a link to the last shift of each level opens the puzzle that it always has
   }
 }
 
-test "work that the first version of the page saved still opens, as does this version's" {
+test "work that earlier versions of the page saved still opens" {
   text = `{"level":"lunch","numbers":{"lunch":12},"sheets":{"lunch-12":{"entries":[{"cell":{"grid":"rack","index":0},"number":1}],"notes":[{"cell":{"grid":"log","index":1},"number":2}],"is_solved":false}}}`
   for area in [TabStorageArea.local, TabStorageArea.unsent] {
     tab = open_blank_tab(browser: area.name)

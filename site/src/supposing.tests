@@ -2,7 +2,8 @@
 import random
 import test_tabs { BrowserTab, css, open_tab, wait }
 import ./helpers {
-  all_drawn, cell, drawn, fill, lunch_begun, lunch_tab, marked, marks, solve_breakfast,
+  forget_texts, won_sheet, all_drawn, cell, drawn, fill, lunch_begun, lunch_tab, marked, marks,
+  solve_breakfast,
 }
 
 with test_tabs
@@ -233,7 +234,6 @@ test "two tabs hear each other's Suppose and Keep, though no number changes" {
   expect has_none_open(first) and has_none_open(second) and first.is_disabled("Undo")
 }
 
-// A browser that's killed may forget its last minute of saves, in every area but `:unsent`.
 test "all three outlast a browser that's killed, and a link carries none" {
   tab = lunch_tab()
   for pan in [2, 3, 5] {
@@ -244,7 +244,7 @@ test "all three outlast a browser that's killed, and a link carries none" {
   tab.click("Copy a link to this shift")
   expect (tab.copied() else "").ends_with("/?shift=lunch-3")
   expect has_none_open(open_tab("/?shift=lunch-3", browser: "friend"))
-  for key in tab.stored_keys(:local) { tab.store(:local, key, none, is_heard: false) }
+  forget_texts(tab)
   for shown in ["3", "2", "."] {
     tab.reload()
     tab.click("Drop")
@@ -262,13 +262,10 @@ test "an older save opens with none" {
   expect drawn(tab, "rack") == "1 . . . 4 . ." and has_none_open(tab)
 }
 
-// The page's last version knows nothing of suppositions, and saves only the shift's own sheet.
-test "a shift that was won in a tab with the last version has none left to drop" {
+// An earlier version knows nothing of suppositions, and saves only the shift's own sheet.
+test "a shift that was won in a tab with an earlier version has none left to drop" {
   tab = open_tab("/")
-  solve_breakfast(tab)
-  won = tab.stored(:unsent, "dishwashers-rack") else ""
-  text = won.replace(`"sheets":{`, `"sheets":{"breakfast-1/1":{},`)
-  expect text != won
+  text = `{"sheets":{"breakfast-1/1":{},"breakfast-1":WON}}`.replace("WON", won_sheet())
   tab.store(:unsent, "dishwashers-rack", text)
   tab.reload()
   tab.press("d")
@@ -367,6 +364,10 @@ fn work_shown(tab: BrowserTab) -> List<Text> {
   List.filled_by(3, index => tab.name_of(cell("rack", index)).cut(',').0)
 }
 
+fn saved_breakfast(tab: BrowserTab) -> Text? {
+  tab.stored_file("dishwashers-rack-shifts/breakfast-1")?.text()
+}
+
 // A plain model remembers what was shown at each Suppose.
 data Remembered { shown: List<Text>, at_suppose: List<List<Text>> = [] }
 
@@ -402,12 +403,12 @@ test "Drop shows what was there at its Suppose, through any moves, Undos and rel
       tab.press("ctrl+shift+z")
       if future.pop() is some(later) { past.push(replace(edit model, later)) }
     } else {
-      before = tab.stored(:unsent, "dishwashers-rack")
+      before = saved_breakfast(tab)
       tab.press(key)
       if key is not "s" | "k" | "d" { next.shown = work_shown(tab) }
 
       // A move may change only notes that are hidden.
-      if next != model or tab.stored(:unsent, "dishwashers-rack") != before {
+      if next != model or saved_breakfast(tab) != before {
         past.push(replace(edit model, next))
         future.clear()
       }

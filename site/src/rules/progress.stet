@@ -8,6 +8,7 @@ import ./puzzle { Level, Puzzle }
 pub type ShiftNumber = Int where 1 <= it <= 9999, "Shifts are numbered from 1 to 9999."
 
 pub data Shift { level: Level, number: ShiftNumber }
+pub Shift is Json
 
 // The name that a shift has in a link and in storage, such as "lunch-12".
 pub fn Shift.name(self) -> Text { "{@level.name}-{@number}" }
@@ -95,7 +96,8 @@ pub proof fn reads_back(game: Game) {
 }
 
 // A shift's own sheet, and one from when each of its open suppositions began.
-pub data Work { sheet: Sheet, starts: List<Sheet> }
+pub data Work { sheet: Sheet = Sheet {}, starts: List<Sheet> = [] }
+pub Work is Json
 
 spec fn Sheet.is_of(self, game: Game) -> Bool {
   @notes == game.notes and @has_entries_of(game.board, game.puzzle.clues)
@@ -144,12 +146,41 @@ pub proof fn work_reads_back(attempt: Attempt) {
   }
 }
 
+// A shift's work, and what earlier versions of the page had for that shift when it was saved.
+pub data Save { work: Work, earlier: Work? = none }
+pub Save is Json
+
+// All that's saved for one shift, with the latest last. There's a save for each `earlier` that the
+// shift has been played on, since after a crash the page may see a stale one for a moment.
+pub data Record { saves: List<Save> = [] }
+pub Record is Json
+
+// Work that an earlier version has changed since the shift was saved takes that save's place.
+pub fn Record.work(self, earlier: Work?) -> Work {
+  claim if earlier is some(work) and @saves.all(save => save.earlier != earlier) { result == work }
+
+  work = earlier else return @saves.last()?.work else Work {}
+  @saves.last_where(save => save.earlier == earlier)?.work else work
+}
+
+pub fn Record.save(edit self, work: Work, earlier: Work?) {
+  claim @work(earlier) == work
+
+  // A move on a stale copy of an earlier version's work costs nothing once the true one is back.
+  claim every other: Work { earlier == other or @work(other) == (old self).work(other) }
+
+  @saves.retain(save => save.earlier != earlier)
+  @saves.push(Save { work, earlier })
+}
+
+// What earlier versions of the page save, with every shift in one value.
 pub data Progress {
   level: Level = :breakfast,
   // The shift that was last open at each level, by the level's name.
   numbers: Map<Text, ShiftNumber> = Map(),
+  // A supposition's sheet is under a name such as "lunch-12/1".
   sheets: Map<Text, Sheet> = Map(),
-  // The sheets that an earlier version of the page had saved, when they were last taken in.
+  // The sheets that the first version had saved, when they were last taken in.
   taken_in: Map<Text, Sheet> = Map(),
 }
 
@@ -159,44 +190,15 @@ pub fn Progress.latest(self, level: Level) -> Shift {
   Shift { level, number: @numbers.get(level.name) else 1 }
 }
 
-pub fn Progress.visit(edit self, shift: Shift) {
-  @level = shift.level
-  @numbers[shift.level.name] = shift.number
-}
-
-// A supposition's sheet is saved under a name such as "lunch-12/1". If it were a new field, a tab
-// that still has the page's last version would drop it from every shift, each time that it saved.
-fn start_name(shift: Shift, number: Int) -> Text { "{shift.name()}/{number}" }
-
-pub fn Progress.work(self, shift: Shift) -> Work {
+pub fn Progress.work(self, name: Str) -> Work? {
+  sheet = try @sheets.get(name)
   var starts = List<Sheet>()
-  for number in 1..=most_open {
-    starts.push(@sheets.get(start_name(shift, number)) else break)
-  }
+  for number in 1..=most_open { starts.push(@sheets.get("{name}/{number}") else break) }
 
-  Work { sheet: @sheets.get(shift.name()) else Sheet {}, starts }
+  Work { sheet, starts }
 }
 
-pub fn Progress.save(edit self, shift: Shift, work: Work) {
-  claim if work.starts.size <= most_open { @work(shift) == work }
-
-  @sheets[shift.name()] = work.sheet
-  for number in 1..=most_open {
-    invariant @sheets.get(shift.name()) == work.sheet
-    invariant every done in 1..number {
-      @sheets.get(start_name(shift, done)) == work.starts.get(done - 1)
-    }
-
-    name = start_name(shift, number)
-    if work.starts.get(number - 1) is some(start) {
-      @sheets[name] = start
-    } else {
-      _ = @sheets.swap_remove(name)
-    }
-  }
-}
-
-// Takes each sheet that an earlier version of the page has changed, and leaves the others alone.
+// Takes each sheet that the first version of the page has changed, and leaves the others alone.
 pub fn Progress.take_in(edit self, earlier: Map<Text, Sheet>) {
   claim @taken_in == earlier and @level == old @level and @numbers == old @numbers
   claim every name: Text {
@@ -209,10 +211,6 @@ pub fn Progress.take_in(edit self, earlier: Map<Text, Sheet>) {
   }
 
   @taken_in = earlier
-}
-
-pub fn Progress.solved_count(self, level: Level) -> Int {
-  @sheets.count((name, sheet) => sheet.is_solved and Shift.from_name(name)?.level == level)
 }
 
 test "a shift's name reads back" (shift: Shift) { expect Shift.from_name(shift.name()) == shift }
@@ -233,16 +231,14 @@ test "any sheet gives a game that keeps its clues, and is saved as it is" (sheet
   expect sheet_of(game).played_on(breakfast) == game
 }
 
-test "any work gives an attempt that's saved as it is, and leaves other shifts alone" (
-  earlier: Work,
+test "any work gives an attempt that's saved as it is" (
+  record: Record,
   work: Work,
+  earlier: Work?,
 ) {
   breakfast = puzzle.generate(:breakfast, 1)
-  (shift, other) = (Shift { level: :breakfast, number: 1 }, Shift { level: :breakfast, number: 11 })
-  (before, after) = (earlier.played_on(breakfast), work.played_on(breakfast))
-  var progress = Progress {}
-  for saved in [shift, other] { progress.save(saved, work_of(before)) }
-  progress.save(shift, work_of(after))
-  expect progress.work(shift).played_on(breakfast) == after
-  expect progress.work(other).played_on(breakfast) == before
+  played = work.played_on(breakfast)
+  var saved = copy record
+  saved.save(work_of(played), earlier)
+  expect json.decode<Record>(json.encode(saved)).work(earlier).played_on(breakfast) == played
 }

@@ -7,6 +7,7 @@ import ../rules/game { Hint }
 import ../rules/hints { Step }
 import ../rules/progress { ShiftNumber }
 import ../rules/puzzle { Level }
+import ../saving
 import ../session
 import ../words
 import ./diagram { Diagram }
@@ -30,7 +31,7 @@ pub view Status(on.practice) {
         " on the top shelf, which drops a shelf and does the same. With none larger, it joins the end."
       </p>
       <p>"Pick a blank, then a number. Both grids grow to the right and downward."</p>
-      if session.progress.solved_count(session.shift.level) == 0 {
+      if saving.solved_count(session.shift.level) == 0 {
         <button class.primary={session.is_untouched} on.click={on.practice()}>
           "Try it on a practice rack"
         </button>
@@ -56,7 +57,7 @@ pub view Congratulations() {
       </button>
     }
     if Level.all.get(Int(@shift.level) + 1) is some(level) {
-      <button on.click={session.open(session.progress.latest(level))}>
+      <button on.click={session.open(saving.latest(level))}>
         "Move up to {level.title}, with {level.pans} pans"
       </button>
     }

@@ -4,16 +4,17 @@ import icons { Icon }
 import widgets/toasts
 import ../rules/progress { ShiftNumber }
 import ../rules/puzzle { Level }
+import ../saving
 import ../session
 
 pub view Levels() {
   <div class="segmented levels" role="group" aria-label="Level">
     for level in Level.all {
-      solved = session.progress.solved_count(level)
+      solved = saving.solved_count(level)
       <button
         aria-label="{level.title}, {level.pans} pans, {solved} solved"
         aria-pressed={level == session.shift.level}
-        on.click={session.open(session.progress.latest(level))}
+        on.click={session.open(saving.latest(level))}
       >
         {level.title}
         <small>
