@@ -52,6 +52,8 @@ Work is saved in the browser, shift by shift, and outlasts a crash.
 - Tabs on the same shift share their moves, and a move in one clears the others' Undo and Redo. If
   two move at the same moment, the later save wins. Nothing else in one tab changes another's board.
 - A save takes a moment, and until it's done the browser asks before the tab is closed.
+- If the browser refuses to read your work, you can still play. The page says that your moves aren't
+  being saved, and leaves what was saved alone.
 - What an older version of the page saved still opens. A tab that still has that version can't see
   newer work, and a move there may replace that shift's work, suppositions included.
 
@@ -209,9 +211,9 @@ hang, unless it says so.
 - The size and place of notes and marks, on six screens. At 360 by 740, what's in view during a hint,
   and after Suppose for each of the 31 shapes of rack. Those are measured in Chromium, and not on a
   real phone.
-- Coming back after Chromium has really been killed, and a move while another tab loads, by
-  site/test/crash.py and second_tab.py. Those need Python 3. A real kill of an older version, followed
-  by this one, has only been tried by hand, and the tests simulate it.
+- Coming back after Chromium has really been killed, a move while another tab loads, and a refused
+  read, by the Python 3 scripts in site/test. A real kill of an older version, followed by this one,
+  has only been tried by hand, and the tests simulate it.
 
 Stet's pages are experimental, and this one has only been tried in Chromium.
 

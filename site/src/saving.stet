@@ -1,6 +1,7 @@
 // What the browser keeps. Each shift has a record of its own, which only a move in that shift
 // writes, so no tab can write over another shift from a copy that's out of date.
 import storage
+import widgets/toasts
 import ./rules/progress { Progress, Record, Shift, Work }
 import ./rules/puzzle { Level }
 
@@ -25,21 +26,42 @@ live earlier = {
 
 pub fn work(shift: Shift) -> Work { work_named(shift.name()) }
 
-fn work_named(name: Str) -> Work {
-  (@records.all.get(name) else Record {}).work(@earlier.work(name))
+fn work_named(name: Str) -> Work { record_named(name).work(@earlier.work(name)) }
+
+// Moves that were made while the browser refused to read the records. Saving them could replace
+// work that the player hasn't seen.
+var held_back = Map<Text, Record>()
+
+fn record_named(name: Str) -> Record {
+  @records.all.get(name) else @held_back.get(name) else Record {}
 }
 
 pub fn save(shift: Shift, work: Work) {
   if @is_loading { panic("a move would replace work that hasn't been read yet") }
   name = shift.name()
-  var record = @records.all.get(name) else Record {}
+  var record = record_named(name)
   record.save(work, @earlier.work(name))
-  @records.set(name, record)
+  if not @records.is_unavailable or @records.all.has(name) { return @records.set(name, record) }
+  if @held_back.is_empty() {
+    toasts.show(
+      "This browser won’t open your saved work, so your moves aren’t being saved.",
+      kind: :warning,
+    )
+  }
+
+  @held_back[name] = record
 }
 
 live solved = {
-  names = @records.all.keys() + @earlier.sheets.keys().filter(name => not @records.all.has(name))
-  names.filter(name => work_named(name).sheet.is_solved).filter_map(name => Shift.from_name(name))
+  names = Set.of(@records.all.keys() + @held_back.keys() + @earlier.sheets.keys())
+  var shifts = List<Shift>()
+  for name in names {
+    if work_named(name).sheet.is_solved and Shift.from_name(name) is some(shift) {
+      shifts.push(shift)
+    }
+  }
+
+  shifts
 }
 
 pub fn solved_count(level: Level) -> Int { @solved.count(shift => shift.level == level) }
