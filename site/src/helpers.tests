@@ -51,6 +51,10 @@ pub fn won_sheet() -> Text {
   `{"entries":[ALL],"notes":[],"is_solved":true}`.replace("ALL", entries.join(","))
 }
 
+pub fn saved_breakfast(tab: BrowserTab) -> Text? {
+  tab.stored_file("dishwashers-rack-shifts/breakfast-1")?.text()
+}
+
 // A browser that's killed keeps its files, but may forget its latest texts.
 pub fn forget_texts(tab: BrowserTab) {
   for area in [TabStorageArea.local, TabStorageArea.unsent] {

@@ -1,5 +1,6 @@
+import random
 import test_tabs { BrowserTab, css, open_tab }
-import ./helpers { all_drawn, cell, fill, solve_breakfast }
+import ./helpers { all_drawn, cell, fill, saved_breakfast, solve_breakfast }
 
 with test_tabs
 
@@ -41,4 +42,58 @@ test "a win can't be undone, and offers no Redo" {
     tab.press(key)
     expect is_solved(tab) and not tab.is_visible("Redo") and not tab.is_visible("Undo")
   }
+}
+
+// What's on the screen, and what's saved, which has the hidden notes and the suppositions too.
+data State { numbers: List<Text>, is_solved: Bool, saved: Text? }
+
+fn state_of(tab: BrowserTab) -> State {
+  numbers = tab.texts(css(".cell svg text"))
+  State { numbers, is_solved: is_solved(tab), saved: saved_breakfast(tab) }
+}
+
+test "until another move, Redo gives back exactly what Undo took, through wins and Start overs" {
+  set_time_limit(5m)
+  var rng = random.new(1), redos_of_solved = 0
+  tab = open_tab("/")
+  solve_breakfast(tab)
+  var now = state_of(tab), past = List<State>(), future = List<State>()
+  for _ in 0..200 {
+    step = [
+      "undo", "undo", "undo", "redo", "redo", "start over", "win", "1", "2", "n", "s", "d",
+      "delete",
+    ][rng.below(13)]
+    if step == "undo" {
+      tab.press("ctrl+z")
+      if not now.is_solved and past.pop() is some(earlier) {
+        future.push(replace(edit now, earlier))
+      }
+    } else if step == "redo" {
+      redo(tab, by_key: future.is_empty() or rng.chance(0.5))
+      if now.is_solved and not future.is_empty() { redos_of_solved += 1 }
+      if future.pop() is some(later) { past.push(replace(edit now, later)) }
+    } else {
+      // Whatever changes the game is a move. Hints win in several of them.
+      loop {
+        match step {
+          "start over" => if tab.is_enabled("Start over") { start_over(tab) }
+          "win" => tab.press("h")
+          else => tab.press(step)
+        }
+
+        next = state_of(tab)
+        if next != now {
+          past.push(replace(edit now, next))
+          future.clear()
+        }
+
+        if step != "win" or now.is_solved { break }
+      }
+    }
+
+    expect state_of(tab) == now
+    expect (tab.is_visible("Redo") and tab.is_enabled("Redo")) == not future.is_empty()
+  }
+
+  expect redos_of_solved >= 3
 }

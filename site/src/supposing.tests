@@ -1,7 +1,7 @@
 // Suppose, Keep and Drop, as a player meets them.
 import random
 import test_tabs { BrowserTab, css, open_tab, wait }
-import ./helpers {
+import ./helpers { saved_breakfast,
   forget_texts, won_sheet, all_drawn, cell, drawn, fill, lunch_begun, lunch_tab, marked, marks,
   solve_breakfast,
 }
@@ -362,10 +362,6 @@ test "with nothing wrong, a hint fills a blank for the innermost supposition" {
 // The spoken names of the first three cells of the rack, which give their numbers and notes.
 fn work_shown(tab: BrowserTab) -> List<Text> {
   List.filled_by(3, index => tab.name_of(cell("rack", index)).cut(',').0)
-}
-
-fn saved_breakfast(tab: BrowserTab) -> Text? {
-  tab.stored_file("dishwashers-rack-shifts/breakfast-1")?.text()
 }
 
 // A plain model remembers what was shown at each Suppose.
