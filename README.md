@@ -30,8 +30,11 @@ answers.
 
 - **Start over** asks first, and says what it will clear, including a solved shift's tick. Enter or
   Escape keeps the work, and no key plays a move behind the question. If another tab changes that
-  shift meanwhile, the question is withdrawn. After you agree, Undo brings everything back, until you
-  reload, leave that shift or play it in another tab.
+  shift meanwhile, the question is withdrawn. After you agree, Undo brings everything back.
+- **Undo** goes back at most 1,000 steps, and can't take back a win. Undo and Redo forget their steps
+  when you reload, leave that shift or play it in another tab.
+- **Redo** is beside the replay's buttons when Undo has brought back a solved shift. It starts over
+  again without asking, and then gives back your moves.
 - **The keys** 0, - and = do what the pad's 10, 11 and 12 do. With Notes on, each key is one note. In
   ink, typing both digits within 0.9 seconds writes those numbers too.
 - **Notes** are at least 9 px, and inside their cell, on screens from 360 px wide. A cell that's too
@@ -120,6 +123,7 @@ The owner asks that these always hold:
 - While all your entries are right, the number that the page writes is right.
 - The page writes only in a grid's one blank, and changes no other cell.
 - Unless it won the shift, one Undo takes back your move and the page's number together.
+- Until you make another move, Redo gives back exactly what Undo took.
 - Opening a tab, or playing one shift, never costs you work or a tick in another shift, even after a
   crash.
 - Every shift is the puzzle that it was, and your saved work still opens, with its ticks and
@@ -168,7 +172,8 @@ hang, unless it says so.
   number.
 - With Notes on, the rule for two-digit numbers never joins two keys, at any speed.
 - Start over clears a shift only after a yes to a question. What the question says, that keeping the
-  work is the default, and that no key plays behind it, are only tested.
+  work is the default, that no key plays behind it, and that Redo only repeats a Start over that you
+  agreed to, are only tested.
 
 *A grid's last number*
 
@@ -206,7 +211,7 @@ hang, unless it says so.
   each level.
 - A puzzle has a fragment of each grid, which is checked as it's made.
 - Everything that's drawn, said, heard or saved: the hints' words and sketches, the replay, the
-  keys, Undo, links, and two tabs at once. Nobody has listened to the sound, and the tests only
+  keys, Undo and Redo, links, and two tabs at once. Nobody has listened to the sound, and the tests only
   check when it's played.
 - The size and place of notes and marks, on six screens. At 360 by 740, what's in view during a hint,
   and after Suppose for each of the 31 shapes of rack. Those are measured in Chromium, and not on a

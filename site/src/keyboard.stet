@@ -29,8 +29,9 @@ var listener = Listener()
 pub fn press(event: KeyEvent) {
   if event.in_text_field { return }
 
-  // A shift that's won takes no more moves, but the 1 that won it may yet get a second digit.
-  if not session.is_solved and @listener.press(event, commands) is some(action) {
+  // A shift that's won takes only Redo, but the 1 that won it may yet get a second digit.
+  offered = commands.filter(command => command.id == :redo or not session.is_solved)
+  if @listener.press(event, offered) is some(action) {
     // A key that's held down mustn't run through every hint or supposition, or flicker between
     // notes and ink.
     if not (event.repeat and action is :hint | :notes | :suppose | :keep | :drop) { run(action) }
@@ -65,7 +66,7 @@ fn run(action: Action) {
     :keep => session.keep()
     :drop => session.drop()
     :undo => session.undo()
-    :redo => session.redo()
+    :redo => pad.redo()
   }
 }
 

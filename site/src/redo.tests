@@ -97,3 +97,14 @@ test "until another move, Redo gives back exactly what Undo took, through wins a
 
   expect redos_of_solved >= 3
 }
+
+test "Undo goes back 1,000 steps" {
+  set_time_limit(5m)
+  tab = open_tab("/")
+  for key in ["1", "right", "n"] { tab.press(key) }
+  for _ in 0..1000 { tab.press("2") }
+  for _ in 0..999 { tab.press("ctrl+z") }
+  expect tab.is_visible("Rack slot B: maybe 2")
+  tab.click("Undo")
+  expect tab.is_visible("Rack slot B: blank") and tab.is_disabled("Undo")
+}

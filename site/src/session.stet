@@ -37,8 +37,10 @@ pub live is_untouched =
   @game.board == @game.puzzle.clues and @game.notes.is_empty() and not @is_supposing
 
 pub live misplaced = survey.misplaced(@game.board)
+
+// A win can't be undone. But a solved shift that Undo has brought back has its Start over to redo.
 pub live can_undo = @history.can_undo() and not @is_solved
-pub live can_redo = @history.can_redo() and not @is_solved
+pub live can_redo = @history.can_redo()
 
 fn linked_shift() -> Shift? { Shift.from_name(router.query("shift") else "") }
 
@@ -211,7 +213,7 @@ pub fn undo() {
 }
 
 pub fn redo() {
-  if @can_redo and @history.redo(edit @attempt) { changed() }
+  if @history.redo(edit @attempt) { changed() }
 }
 
 // An attempt, with everything that Undo and Redo could make of it.

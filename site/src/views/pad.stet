@@ -4,6 +4,7 @@ import ../rules/trouble
 import ../session
 import ../words
 import ./art
+import ./play
 
 pub view Pad() {
   live grid = session.selected.grid
@@ -47,13 +48,23 @@ view Tools() {
     <button disabled={not session.can_undo} on.click={session.undo()}>
       <Icon name={icons.undo_2}/>"Undo"
     </button>
-    <button disabled={not session.can_redo} on.click={session.redo()}>
-      <Icon name={icons.redo_2}/>"Redo"
-    </button>
+    <RedoButton/>
     <button class="bright" disabled={session.hint is not none} on.click={session.take_hint()}>
       <Icon name={icons.lightbulb}/>"Hint"
     </button>
   </div>
+}
+
+pub view RedoButton() {
+  <button id="redo" disabled={not session.can_redo} on.click={redo()}>
+    <Icon name={icons.redo_2}/>"Redo"
+  </button>
+}
+
+// Redoing a Start over takes the replay off the screen, and the focus with it.
+pub fn redo() {
+  if session.is_solved and session.can_redo { Window.focus(play.id_of(session.selected)) }
+  session.redo()
 }
 
 view Supposing() {

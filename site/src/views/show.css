@@ -2,3 +2,9 @@
 .minute:hover { background: #8882 }
 .washed { opacity: 0.35 }
 .minute[aria-current] { background: color-mix(in srgb, var(--chosen) 35%, transparent) }
+
+/* Redo keeps clear of where Suppose will be, since a second click there would be a move. */
+@container (width < 36rem) {
+  .tools > :global(#redo) { order: 1; flex: auto }
+  .tools > :global(#redo) ~ button { flex: auto }
+}

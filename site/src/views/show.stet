@@ -2,8 +2,10 @@
 import icons { Icon }
 import ../projector { projector }
 import ../rules/board { Board }
+import ../session
 import ./art
 import ./grids
+import ./pad
 import ./stage { Stage }
 
 pub view Show(board: Board, starts_itself: Bool) {
@@ -41,6 +43,7 @@ view Controls(player: projector, takes_focus: Bool) {
   <div class="cabinet">
     <p class="caption" role="status">{player.caption}</p>
     <div class="tools">
+      if session.can_redo { <pad.RedoButton/> }
       <button disabled={player.is_at_start} on.click={player.rewind_minute()}>
         <Icon name={icons.step_back}/>"Rewind a minute"
       </button>
