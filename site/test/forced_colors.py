@@ -1,5 +1,6 @@
 #!/usr/bin/env python3
 """Reads the page's pixels in a light and a dark high-contrast theme."""
+import itertools
 import json
 import os
 import sys
@@ -7,6 +8,7 @@ import tempfile
 
 sys.dont_write_bytecode = True
 from lib.chromium import Browser, Tab, serve
+from lib.page import solve_breakfast
 
 # Each pixel of a part of the last picture, as its relative luminance.
 PIXELS = """
@@ -32,11 +34,19 @@ window.contrast = text => {
   return Math.max(one / other, other / one)
 }
 
-// A part of a cell in black and white, with no color and no grays. The part is in shares of its size.
+// All the text that shows, apart from what's on a disabled button or behind a dialog.
+window.texts = () => [...(document.querySelector("dialog") ?? document.body).querySelectorAll("*")]
+  .filter(element => element.checkVisibility({ opacityProperty: true }) && !element.closest(":disabled, .sr-only"))
+  .flatMap(element => [...element.childNodes])
+  .filter(node => node.nodeType == Node.TEXT_NODE && /[\\p{L}\\d]/u.test(node.data))
+
+// This has no color and no grays.
+window.black_and_white = (...box) => pixels(...box).map(shade => +(shade > 0.18)).join("")
+
+// The part is given in shares of the cell's size.
 window.outline = (cell, [left, top, width, height]) => {
   const box = document.querySelector(cell).getBoundingClientRect()
-  return pixels(box.x + left * box.width, box.y + top * box.height, width * box.width, height * box.height)
-    .map(shade => +(shade > 0.18)).join("")
+  return black_and_white(box.x + left * box.width, box.y + top * box.height, width * box.width, height * box.height)
 }
 """
 
@@ -48,8 +58,9 @@ def check(is_right, complaint):
         failures.append(f"{theme}: {complaint}")
 
 
-def take_picture(tab):
-    tab.read(f"develop({json.dumps(tab.call('Page.captureScreenshot', optimizeForSpeed=True)['data'])})")
+def take_picture(tab, **options):
+    picture = tab.call("Page.captureScreenshot", optimizeForSpeed=True, **options)["data"]
+    tab.read(f"develop({json.dumps(picture)})")
 
 
 def outline(tab, cell, part):
@@ -80,15 +91,86 @@ def check_lunch(tab):
     check(share > 0.1, "the clue at minute 5 looks like the entry at minute 1")
 
 
+def check_every_text(tab, screen):
+    take_picture(tab)
+    found = tab.read("texts().map(text => [text.data, contrast(text)])")
+    check(len(found) > 10, f"{screen} has only {found}")
+    for text, ratio in found:
+        check(ratio >= 4.5, f"on {screen}, {text!r} has a contrast of {ratio:.1f}")
+
+
+def check_every_screen(tab):
+    tab.press("s")
+    tab.fill("log", 1, 7)
+    tab.fill("log", 5, 6)
+    tab.click("#cell-log-3")
+    for key in "n25":
+        tab.press(key)
+    check_every_text(tab, "the board")
+
+    load(tab, "breakfast-1")
+    for key in "hhhhh":
+        tab.press(key)
+    check_every_text(tab, "a hint")
+    solve_breakfast(tab)
+    tab.click(".minute[aria-label^='Play minute 4']")
+    tab.expect("document.querySelector('.tools .bright').innerText", "Play")
+    check_every_text(tab, "the replay")
+    tab.click(".help")
+    check_every_text(tab, "How to play")
+
+
+def check_every_look(tab, cell):
+    """Dresses one cell in each way that a cell can be, and no two may look alike."""
+    tab.press("s")
+    tab.click(f"#cell-{cell}")
+    tab.press("1")
+    tab.click("#cell-order-5")
+    tab.read("document.activeElement.blur(), scrollTo(0, 0)")
+    box = tab.read(f"document.querySelector('#cell-{cell}').getBoundingClientRect().toJSON()")
+    clip = dict(x=box["x"] - 8, y=box["y"] - 8, width=box["width"] + 16, height=box["height"] + 16, scale=1)
+
+    looks = {}
+    for kind in ["clue", "entry", "entry supposed", "entry hinted", "entry supposed hinted"]:
+        for state in ["", "selected", "misplaced", "selected misplaced"]:
+            look = f"{kind} {state}"
+            tab.read(f"""(cell => {{
+                for (const name of ["clue", "supposed", "hinted", "selected", "misplaced"])
+                  cell.classList.toggle(name, "{look}".includes(name))
+                cell.querySelector(".mark").style.display = "{look}".includes("supposed") ? "" : "none"
+            }})(document.querySelector("#cell-{cell}"))""")
+            take_picture(tab, clip=clip)
+            looks[look] = tab.read(f"black_and_white(0, 0, {clip['width']}, {clip['height']})")
+
+    for one, other in itertools.combinations(looks, 2):
+        share = difference(looks[one], looks[other])
+        check(share > 0.02, f"in {cell}, {one!r} and {other!r} differ in {share:.1%} of their pixels")
+
+
+def load(tab, shift):
+    tab.load(shift)
+    tab.read(PIXELS)
+
+
+def resize(tab, width, height):
+    tab.call("Emulation.setDeviceMetricsOverride", width=width, height=height, deviceScaleFactor=3, mobile=False)
+
+
 site = serve(os.environ["SITE"])
 for theme in ["light", "dark"]:
     with tempfile.TemporaryDirectory(ignore_cleanup_errors=True) as profile, Browser(profile, site) as browser:
         tab = Tab(browser)
         media = {"forced-colors": "active", "prefers-color-scheme": theme, "prefers-reduced-motion": "reduce"}
         tab.call("Emulation.setEmulatedMedia", features=[dict(name=name, value=media[name]) for name in media])
-        tab.call("Emulation.setDeviceMetricsOverride", width=1280, height=900, deviceScaleFactor=3, mobile=False)
-        tab.load("lunch-3")
-        tab.read(PIXELS)
+        resize(tab, 1280, 900)
+        load(tab, "lunch-3")
         check_lunch(tab)
+        check_every_screen(tab)
+
+        # A banquet on a phone has the smallest cells.
+        for width, shift, cell in [(1280, "lunch-1", "rack-0"), (360, "banquet-1", "log-0")]:
+            resize(tab, width, 900)
+            load(tab, shift)
+            check_every_look(tab, cell)
 
 sys.exit("\n".join(failures) or None)
