@@ -44,6 +44,10 @@ answers.
   view. A long explanation scrolls above its button. Afterward the grids and the pad are in view.
   It's the same in any window too narrow for a side column. The replay that follows the last hint
   can be a little taller than a phone's screen.
+- **In a high-contrast theme** (forced colors), text has a contrast of at least 4.5 to 1, unless its
+  button is disabled. A clue has a solid frame and backing, and any other cell a thin dashed frame. An
+  out-of-order slot is striped, the selected cell has a thick ring, a hint's cell has a question mark,
+  and a marked cell has its dots and a dotted frame. Linked cells aren't tinted there.
 - A hint for slot A says that it always has the smallest number.
 - Typing a shift that doesn't exist says how shifts are numbered, and leaves yours open.
 
@@ -216,6 +220,8 @@ hang, unless it says so.
 - The size and place of notes and marks, on six screens. At 360 by 740, what's in view during a hint,
   and after Suppose for each of the 31 shapes of rack. Those are measured in Chromium, and not on a
   real phone.
+- The contrast of the text on four screens, and that no two looks of a cell are alike in black and
+  white. Those are measured in Chromium's light and dark forced colors, and not in a system's own.
 - Coming back after Chromium has really been killed, a move while another tab loads, and a refused
   read, by the Python 3 scripts in site/test. A real kill of an older version, followed by this one,
   has only been tried by hand, and the tests simulate it.

@@ -56,6 +56,10 @@ h1, h2, h3 { font-family: var(--font-heading) }
 .tools button[aria-pressed="true"]:enabled { background: var(--cream); color: #2c2a26 }
 .tools .bright { color: var(--yellow-chalk) }
 
+@media (forced-colors: active) {
+  .tools button[aria-pressed="true"]:enabled { background: Highlight; color: HighlightText }
+}
+
 .key {
   --handle: #d9d2c5;
   --badge: 1.15;

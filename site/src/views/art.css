@@ -23,5 +23,10 @@
 .sweep { stroke-width: 6; stroke-linecap: round }
 .timer .number { fill: currentColor; stroke: none; scale: min(var(--badge, 1), 1.25) }
 
+/* A high-contrast theme's stripes are as strong as the number, so the dial covers them. */
+@media (forced-colors: active) {
+  .dial { fill: Canvas; opacity: 1 }
+}
+
 .unknown path { fill: var(--panel); stroke: var(--faint-ink); stroke-width: 3; stroke-dasharray: 7 6 }
 .unknown .number { fill: var(--faint-ink) }

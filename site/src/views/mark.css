@@ -15,3 +15,7 @@
 
 /* A border is still drawn where the device forces its own colors. */
 i { box-sizing: border-box; width: 0.4em; height: 0.4em; border: 0.2em solid; border-radius: 50%; background: currentColor }
+
+@media (forced-colors: active) {
+  .mark { outline: 1px solid }
+}

@@ -2,6 +2,10 @@
 .levels small { font-size: 0.72rem; font-weight: 400; color: var(--faint-ink) }
 .levels b { color: var(--primary-text) }
 
+@media (forced-colors: active) {
+  .levels small, .levels b { color: inherit }
+}
+
 .shifts { display: flex; align-items: center; gap: 0.15rem }
 .shifts label { display: flex; flex-direction: row; align-items: center; gap: 0.45rem; margin: 0; font: 700 1.1rem var(--font-heading) }
 .shifts input { width: 4rem; padding-inline: 0.2rem; font: inherit; text-align: center }
