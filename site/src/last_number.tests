@@ -111,7 +111,7 @@ test "the page's number wins, with the usual replay, words and tick" {
   tab.click("Turn the sound off")
   solve_breakfast(tab)
   expect tab.texts(css(".minute svg text")) == ["2", "5", "1", "4", "3"]
-  expect tab.has_text(css("#solved"), "You worked out 11 cells from 4 clues.")
+  expect tab.has_text(css("#solved"), "That’s 11 cells from 4 clues.")
   wait(2s)
   expect tab.is_visible("Pause")
   tab.reload()

@@ -178,3 +178,22 @@ test "a long explanation scrolls to its end, while its cell and its button stay 
   expect is_inside(tab.bounding_box(css(".conclusion")), opening)
   expect is_on_phone(tab, ".hinted, #hint button") and not tab.overflows_horizontally(css(".words"))
 }
+
+test "a win's words don't say who filled the cells" {
+  for (shift, cells) in [("breakfast-1", 11), ("lunch-3", 17)] {
+    tab = open_tab("/?shift={shift}")
+    for _ in 0..3 * cells { tab.press("h") }
+    expect tab.texts(css("#solved p"))[0].starts_with("That’s {cells} cells from 4 clues. ")
+  }
+}
+
+test "a hint for a slot with nothing after it doesn't speak of larger numbers" {
+  tab = open_tab("/")
+  for index, minute in [1, 2] { fill(tab, "log", index, minute) }
+  tab.click(cell("log", 4))
+  tab.click("Erase")
+  for _ in 0..5 { tab.press("h") }
+  expect tab.texts(css("#hint p"))[0].ends_with(
+    "Of those that are left, only minute 5 leaves enough smaller ones to go before slot E."
+  )
+}

@@ -18,7 +18,7 @@ fn chalked(tab: BrowserTab) -> List<Text> { tab.texts(css(".log .shelf")) }
 
 test "solving starts a replay, which begins empty and ends on both grids" {
   tab = solved_tab()
-  expect tab.has_text(css("#solved"), "You worked out 11 cells from 4 clues.")
+  expect tab.has_text(css("#solved"), "That’s 11 cells from 4 clues.")
   expect tab.is_visible("Breakfast, 5 pans, 1 solved")
   expect tab.texts(css("#curiosity b")) == ["2 pans", "3 pans"]
   wait(1600ms)
