@@ -1,5 +1,5 @@
 import ./rules/board { Cell, Grid }
-import ./rules/helpers { masked }
+import ./rules/helpers { Pans, masked, random_boards }
 import ./rules/hints { Skill }
 import ./rules/pairs { Pair }
 import ./rules/puzzle { Level }
@@ -215,6 +215,27 @@ test "every step of many puzzles can be explained, with a pan at each point of i
         }
 
         shown.write(step.cell, step.number)
+      }
+    }
+  }
+}
+
+test "sorting speaks of what goes before or after a slot just if there's a slot there" (
+  pans: Pans,
+  seed: Int,
+) {
+  (whole, _) = random_boards(pans, seed)
+  rows = whole.shelves()
+  for shelf, row in rows {
+    for place, index in row {
+      is_followed = place + 1 < row.size or place < (rows.get(shelf + 1)?.size else 0)
+      for grid in [Grid.rack, Grid.log] {
+        cell = Cell { grid, index }
+        number = whole.at(cell) else panic("the board is full")
+        step = Step { cell, number, reason: :only_answer(:which_number, []) }
+        text = of_step(whole.with_entry(cell, none), step)[0].text
+        expect text.contains("to go before") == (index > 0)
+        expect text.contains("to go after") == (index > 0 and is_followed)
       }
     }
   }
