@@ -48,7 +48,9 @@ answers.
   button is disabled. A clue has a solid frame and backing, and any other cell a thin dashed frame. An
   out-of-order slot is striped, the selected cell has a thick ring, a hint's cell has a question mark,
   and a marked cell has its dots and a dotted frame. Linked cells aren't tinted there.
-- A hint for slot A says that it always has the smallest number.
+- A hint for slot A says that it always has the smallest number. One for a slot with none to its
+  right or below it doesn't speak of larger numbers.
+- A win says how many cells came from how many clues, and not who filled them.
 - Typing a shift that doesn't exist says how shifts are numbered, and leaves yours open.
 
 ### Saved work

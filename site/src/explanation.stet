@@ -6,6 +6,7 @@ import ./rules/replay { Clash }
 import ./rules/rewind { Turn }
 import ./rules/shelves { Route }
 import ./rules/sketch { Sketch }
+import ./rules/survey
 import ./words { capitalized, letter, number_name, statement }
 
 pub data Paragraph { lead: Text = "", text: Text, sketch: Sketch? = none }
@@ -24,7 +25,7 @@ pub fn nudge(step: Step) -> Text {
 
 pub fn of_step(board: Board, step: Step) -> List<Paragraph> {
   match step.reason {
-    :only_answer(question, []) => [Paragraph { text: by_sorting(step, question) }]
+    :only_answer(question, []) => [Paragraph { text: by_sorting(board, step, question) }]
     :only_answer(question, trials) => {
       [Paragraph { text: possibilities(step, question) }]
         + trials.map(trial => of_trial(board, trial))
@@ -36,7 +37,7 @@ pub fn of_step(board: Board, step: Step) -> List<Paragraph> {
 
 pub fn conclusion(step: Step) -> Text { "So {statement(step.guess())}." }
 
-fn by_sorting(step: Step, question: Question) -> Text {
+fn by_sorting(board: Board, step: Step, question: Question) -> Text {
   grid = step.cell.grid
   if grid == :order {
     return "Each pan is washed once, and only one is missing from the order."
@@ -48,8 +49,10 @@ fn by_sorting(step: Step, question: Question) -> Text {
     return "{rule} That’s why slot A always has the smallest {if grid == :rack { "pan" } else { "number" }}."
   }
 
+  is_followed = board.slots.any(other => survey.comes_before(board.slots[step.cell.index], other))
+  larger = if is_followed { ", and enough larger ones to go after it" } else { "" }
   match question {
-    :which_number => "{rule} Of those that are left, only {number} leaves enough smaller ones to go before slot {letter(step.cell.index)}, and enough larger ones to go after it."
+    :which_number => "{rule} Of those that are left, only {number} leaves enough smaller ones to go before slot {letter(step.cell.index)}{larger}."
     :which_cell => "{rule} {capitalized(number)} has to go somewhere, and no other blank slot could keep to that."
   }
 }

@@ -48,7 +48,7 @@ pub view Congratulations() {
   <section class="note" id="solved">
     <h2 class="triumph">"Spotless!"</h2>
     <p>
-      "You worked out {@blanks} cells from {3 * @shift.level.pans - @blanks} clues. "
+      "That’s {@blanks} cells from {3 * @shift.level.pans - @blanks} clues. "
       "Washing the pans in your order leaves exactly your rack and your log."
     </p>
     if ShiftNumber.of(@shift.number + 1) is some(number) {
