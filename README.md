@@ -10,10 +10,6 @@ You get fragments of three records of a shift, and work out the rest:
 
 Then the shift is replayed, clatter and all. It's the Robinson–Schensted correspondence in an apron.
 
-**An open question for the owner.** Should Keep or Drop write a grid's last number? They change
-marks, so the ticket for that number would have them do it. But Keep must never change a number, and
-Drop must give back exactly what you had. Those rules are kept, so the blank waits for you.
-
 ## Playing
 
     stet run --watch    # serves it at http://127.0.0.1:8080, and needs Node 22.15 or later

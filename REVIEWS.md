@@ -120,3 +120,9 @@ just one tab.**
   pad no longer fit together, but the page doesn't scroll sideways.
 
 No other browser, real phone or screen reader was tried. The sound was measured, but not listened to.
+
+## Since those reviews
+
+Bugs 1 to 3 are fixed, as are the lost second try and the high-contrast theme. The owner chose to keep
+the rest as it is: Keep and Drop write no last number, Undo stops after 1,000 steps, and a move in a
+tab with an older version may replace that shift's work.
