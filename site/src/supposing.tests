@@ -1,9 +1,9 @@
 // Suppose, Keep and Drop, as a player meets them.
 import random
 import test_tabs { BrowserTab, css, open_tab, wait }
-import ./helpers { saved_breakfast,
-  forget_texts, won_sheet, all_drawn, cell, drawn, fill, lunch_begun, lunch_tab, marked, marks,
-  solve_breakfast,
+import ./helpers {
+  all_drawn, cell, drawn, fill, forget_texts, lunch_begun, lunch_tab, marked, marks,
+  saved_breakfast, solve_breakfast, won_sheet,
 }
 
 with test_tabs
