@@ -1,5 +1,5 @@
 import test_tabs { TabStorageArea, css, open_blank_tab, open_tab, wait }
-import ./helpers { drawn, fill, forget_texts, solve_breakfast }
+import ./helpers { cell, drawn, fill, forget_texts, marked, solve_breakfast }
 
 with test_tabs
 
@@ -17,6 +17,17 @@ test "each level keeps its own shift, and each shift its own work" {
   expect drawn(tab, "rack") == "1 . . 4 ." and tab.is_disabled("Previous shift")
   tab.click(lunch)
   expect tab.value("Shift") == "2"
+}
+
+test "coming back to a shift selects its first blank, with Notes off and nothing to undo" {
+  tab = open_tab("/?shift=lunch-3")
+  for index, pan in [1, 3] { fill(tab, "rack", index, pan) }
+  for target in [cell("log", 1), "Notes", "Note minute 2", "Next shift", "Previous shift"] {
+    tab.click(target)
+  }
+
+  expect marked(tab, "selected") == ["Rack slot C: blank"] and tab.is_disabled("Undo")
+  expect tab.attribute("Notes", "aria-pressed") == "false" and tab.is_visible("Log slot B: maybe 2")
 }
 
 test "a new visit carries on where the last one stopped" {
@@ -86,6 +97,17 @@ test "starting over can be undone" {
   expect drawn(tab, "rack") == ". . . 4 ."
   tab.click("Undo")
   expect drawn(tab, "rack") == "1 . . 4 ."
+}
+
+test "starting over selects the first blank and leaves Notes on, and Undo leaves the selection" {
+  tab = open_tab("/?shift=lunch-3")
+  for target in [cell("order", 2), "Notes", "Note pan 2"] { tab.click(target) }
+  for button in ["Start over", "Clear and start over"] { tab.click(button) }
+  expect marked(tab, "selected") == ["Rack slot A: blank"]
+  expect tab.attribute("Notes", "aria-pressed") == "true"
+  tab.click("Undo")
+  expect tab.is_visible("Minute 3 of the order: maybe 2")
+  expect marked(tab, "selected") == ["Rack slot A: blank"]
 }
 
 test "a solved shift keeps its work and its tick until the player agrees to lose them" {

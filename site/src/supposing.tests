@@ -359,6 +359,16 @@ test "with nothing wrong, a hint fills a blank for the innermost supposition" {
   expect drawn(tab, "rack") == ". . . 4 ."
 }
 
+test "a hint that writes back what a supposition erased takes the mark away" {
+  tab = open_tab("/?shift=lunch-3")
+  fill(tab, "rack", 0, 1)
+  for button in ["Suppose", "Erase"] { tab.click(button) }
+  expect marks(tab) == "rack A 1"
+  for _ in 0..3 { tab.press("h") }
+  expect drawn(tab, "rack") == "1 . . . 4 . ." and marks(tab) == ""
+  expect line(tab) == "1 supposition open. Nothing has broken yet."
+}
+
 // The spoken names of the first three cells of the rack, which give their numbers and notes.
 fn work_shown(tab: BrowserTab) -> List<Text> {
   List.filled_by(3, index => tab.name_of(cell("rack", index)).cut(',').0)

@@ -31,6 +31,18 @@ test "a move or another shift takes a stale hint away, and the next starts from 
   expect tab.count(css("#hint")) == 0
 }
 
+test "what isn't a move leaves a hint as it is, and filling it in leaves the selection" {
+  tab = open_tab("/?shift=lunch-3")
+
+  // Rack A has nothing to erase, and pan 4 is a clue in the rack.
+  for key in ["h", "h", "delete", "4", "n"] { tab.press(key) }
+  tab.click(cell("log", 0))
+  tab.press("n")
+  expect tab.is_visible("Fill it in") and tab.is_disabled("Undo")
+  tab.click("Fill it in")
+  expect drawn(tab, "rack") == "1 . . . 4 . ." and marked(tab, "selected") == ["Log slot A: blank"]
+}
+
 test "a hint points out a mistake, and erases it" {
   tab = open_tab("/")
   fill(tab, "order", 1, 1)
@@ -185,6 +197,27 @@ test "a win's words don't say who filled the cells" {
     for _ in 0..3 * cells { tab.press("h") }
     expect tab.texts(css("#solved p"))[0].starts_with("That’s {cells} cells from 4 clues. ")
   }
+}
+
+fn won_by_hints(shift: Str) -> BrowserTab {
+  tab = open_tab("/?shift={shift}")
+  for _ in 0..3 * tab.count(css(".cell:not(.clue)")) { tab.press("h") }
+  tab
+}
+
+test "the last banquet offers neither a next shift nor a next level" {
+  set_time_limit(2m)
+  tab = won_by_hints("banquet-9999")
+  expect tab.texts(css("#solved p"))[0].starts_with("That’s 25 cells from 11 clues. ")
+  expect tab.count(css("#solved button")) == 0
+}
+
+test "the last breakfast offers only the lunch that was last open, in any tab" {
+  tab = won_by_hints("breakfast-9999")
+  expect tab.texts(css("#solved button")) == ["Move up to Lunch, with 7 pans"]
+  _ = open_tab("/?shift=lunch-40")
+  tab.click("Move up to Lunch, with 7 pans")
+  expect tab.address().ends_with("?shift=lunch-40")
 }
 
 test "a hint for a slot with nothing after it doesn't speak of larger numbers" {

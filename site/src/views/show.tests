@@ -66,6 +66,31 @@ test "a shift that was solved earlier waits to be played, and takes no moves" {
   expect drawn(tab, "rack") == ". . . 4 ." and tab.is_visible("Breakfast, 5 pans, 0 solved")
 }
 
+test "a shift that's solved in another tab closes the hint, and waits to be played" {
+  first = open_tab("/")
+  for button in ["Turn the sound off", "Hint"] { first.click(button) }
+  second = solved_tab()
+  wait(4s)
+  expect second.is_visible("Pause")
+  expect first.is_visible("Spotless!") and first.is_visible("Breakfast, 5 pans, 1 solved")
+  expect first.count(css("#hint")) == 0 and not first.is_visible("Redo")
+  expect first.is_visible("Replay the shift") and spots(first) == final_spots
+}
+
+test "a solved shift that Undo brings back plays by itself, but not after it has been left" {
+  tab = solved_tab()
+  tab.click("Turn the sound off")
+  for button in ["Start over", "Clear and start over"] { tab.click(button) }
+  tab.click("Undo")
+  expect tab.is_enabled("Redo")
+  wait(2500ms)
+  expect tab.is_visible("Pause")
+  for button in ["Next shift", "Previous shift"] { tab.click(button) }
+  wait(2500ms)
+  expect tab.is_visible("Spotless!") and not tab.is_visible("Redo")
+  expect tab.is_visible("Replay the shift") and spots(tab) == final_spots
+}
+
 test "the next puzzle can be started in the middle of a replay" {
   tab = solved_tab()
   wait(3s)
