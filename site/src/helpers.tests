@@ -1,4 +1,5 @@
-import test_tabs { BoundingBox, BrowserTab, TabStorageArea, css, open_tab }
+import json { RawJson }
+import test_tabs { BoundingBox, BrowserTab, css, open_tab }
 
 // A grid as it's drawn, with a dot for each blank.
 pub fn drawn(tab: BrowserTab, grid: Str) -> Text {
@@ -38,28 +39,27 @@ pub fn solve_breakfast(tab: BrowserTab) {
   for index, pan in [2, 5, 1] { fill(tab, "order", index, pan) }
 }
 
-// That answer, as earlier versions of the page saved it.
-pub fn won_sheet() -> Text {
-  var entries = List<Text>()
-  for (grid, numbers) in [("rack", "132.5"), ("log", "12..5"), ("order", "2514.")] {
-    for index, digit in numbers.bytes {
-      if digit == '.' { continue }
-      entries.push("\{\"cell\":\{\"grid\":\"{grid}\",\"index\":{index}},\"number\":{Char(digit)}}")
+// The saved form of some entries or notes, each grid as it's drawn from its first cell, as in
+// `rack: "1 . 2"`. This pins that form, so it mustn't use the page's own types.
+pub fn guesses(rack: Str = "", log: Str = "", order: Str = "") -> List<RawJson> {
+  var found = List<RawJson>()
+  for (grid, numbers) in [("rack", rack), ("log", log), ("order", order)] {
+    for index, word in numbers.words().list() {
+      if word == "." { continue }
+      number = word.to_int() else panic("{word} isn't a number")
+      found.push(json.fill_raw(`{"cell": {"grid": ?, "index": ?}, "number": ?}`, grid, index, number))
     }
   }
 
-  `{"entries":[ALL],"notes":[],"is_solved":true}`.replace("ALL", entries.join(","))
+  found
+}
+
+pub fn sheet(entries: List<RawJson>, notes: List<RawJson> = [], is_solved: Bool = false) -> RawJson {
+  json.fill_raw(`{"entries": ?, "notes": ?, "is_solved": ?}`, entries, notes, is_solved)
 }
 
 pub fn saved_breakfast(tab: BrowserTab) -> Text? {
   tab.stored_file("dishwashers-rack-shifts/breakfast-1")?.text()
-}
-
-// A browser that's killed keeps its files, but may forget its latest texts.
-pub fn forget_texts(tab: BrowserTab) {
-  for area in [TabStorageArea.local, TabStorageArea.unsent] {
-    for key in tab.stored_keys(area) { tab.store(area, key, none, is_heard: false) }
-  }
 }
 
 // Where a show draws each pan, as slots across and down, or "-" for one that's hidden.
@@ -122,4 +122,14 @@ pub fn marks(tab: BrowserTab) -> Text {
   }
 
   found.join(", ")
+}
+
+// The line by the pad.
+pub fn outlook(tab: BrowserTab) -> Text { tab.texts(css("#what-broke")).join("") }
+
+pub fn has_none_open(tab: BrowserTab) -> Bool {
+  tab.is_enabled("Suppose")
+    and tab.is_disabled("Keep")
+    and tab.is_disabled("Drop")
+    and tab.count(css(".mark, #what-broke")) == 0
 }

@@ -1,137 +1,142 @@
-import random
-import test_tabs { BrowserTab, css, open_tab, wait }
-import ./helpers { all_drawn, cell, drawn, fill, marks, solve_breakfast, won_sheet }
+// Today's saving. old_saves.tests has what older versions saved, and site/test has a real crash.
+import json
+import test_tabs { BrowserTab, TabStorageArea, open_tab, wait }
+import ./helpers {
+  all_drawn, cell, drawn, fill, guesses, has_none_open, lunch_begun, lunch_tab, marks, outlook,
+  sheet,
+}
 
 with test_tabs
 
-const key = "dishwashers-rack"
-
-// What an earlier version saved for Lunch 3, first with one entry and then with two.
-const first_save =
-  `{"sheets":{"lunch-3":{"entries":[{"cell":{"grid":"rack","index":0},"number":1}]}}}`
-
-const second_save = `{"sheets":{"lunch-3":{"entries":[{"cell":{"grid":"rack","index":0},"number":1},{"cell":{"grid":"log","index":0},"number":1}]}}}`
-
-// After a crash, or while it's busy loading, a tab sees the browser's texts as they were a while
-// ago. The latest ones then turn up, unless the tab has written over them.
-fn with_stale_text(tab: BrowserTab, stale: Text?, steps: fn()) {
-  latest = tab.stored(:unsent, key)
-  tab.store(:unsent, key, stale, is_heard: false)
-  steps()
-  if tab.stored(:unsent, key) == stale { tab.store(:unsent, key, latest) }
-  wait(1s)
+test "a new visit carries on where the last one stopped" {
+  tab = open_tab("/")
+  tab.click("Lunch, 7 pans, 0 solved")
+  fill(tab, "order", 0, 7)
+  tab.click("Notes")
+  tab.press("right")
+  tab.press("right")
+  tab.press("2")
+  tab.visit("/")
+  expect drawn(tab, "order") == "7 3 . 1 . . ."
+  expect tab.is_visible("Minute 3 of the order: maybe 2")
 }
 
-// Each of these shifts has a blank at minute 1, which can take pan 2 or pan 5.
-const shifts = ["lunch-1", "lunch-3", "dinner-2"]
+test "a shift's record and the visits are written and read in this form" {
+  // Pan 1 is in rack A. Then a supposition put pan 3 in rack B, and noted minute 2 in log A.
+  record = json.fill(
+    `{"saves": [{"work": {"sheet": ?, "starts": [?]}}]}`,
+    sheet(guesses(rack: "1 3"), notes: guesses(log: "2")),
+    sheet(guesses(rack: "1")),
+  )
 
-// The numbers on the board, which of them is at minute 1, and how many suppositions are open.
-fn shown(tab: BrowserTab) -> List<Text> {
-  tab.texts(css(".cell svg text, #what-broke")) + [tab.name_of(cell("order", 0))]
+  visit = `{"level":"lunch","number":3}`
+  writer = open_tab("/?shift=lunch-3")
+  for key in ["1", "s", "right", "3", "right", "n", "2"] { writer.press(key) }
+  reader = open_tab("/", browser: "reader")
+  for (name, text) in [
+    ("shifts/lunch-3", record[..]),
+    ("visits/lunch", visit),
+    ("visits/any", visit),
+  ] {
+    expect writer.stored_file("dishwashers-rack-{name}")?.text() == text
+    reader.store_file("dishwashers-rack-{name}", text.bytes)
+  }
+
+  reader.visit("/")
+  expect drawn(reader, "rack") == "1 3 . . 4 . ." and marks(reader) == "rack B 1"
+  expect reader.is_visible("Log slot A: maybe 2")
 }
 
-test "opening or playing a shift costs no work, tick or Undo, however stale the tab's storage is" {
-  set_time_limit(5m)
-  var rng = random.new(1)
-  solver = open_tab("/")
-  solver.store(:unsent, key, second_save)
-  solve_breakfast(solver)
-  solver.click("Next shift")
-  var texts: List<Text?> = [none, some(first_save)]
-  tabs = shifts.map(shift => open_tab("/?shift={shift}"))
-  for round in 0..30 {
-    // Each shift gets a move, so that it has something new to lose.
-    var undone = List<List<Text>>()
-    for tab in tabs {
-      texts.push(tab.stored(:unsent, key))
-      if rng.chance(0.3) { tab.press(["s", "k", "d"][rng.below(3)]) }
-      undone.push(shown(tab))
-      fill(tab, "order", 0, if tab.has_text(cell("order", 0), "2") { 5 } else { 2 })
-    }
-
-    // Only a crash goes back to before these tabs were opened, and they don't outlast it.
-    is_crash = round % 2 == 1
-    stale = texts[if is_crash { rng.below(3) } else { 2 + rng.below(texts.size - 2) }]
-    before = tabs.map(tab => shown(tab))
-    (opened, plays) = (rng.below(shifts.size), rng.chance(0.5))
-    with_stale_text(solver, stale, () => {
-      late = open_tab("/?shift={shifts[opened]}")
-      if plays {
-        late.click(cell("order", 2))
-        for pressed in ["n", "7"] { late.press(pressed) }
-      }
-
-      late.close()
-    })
-
-    // That was only a note, so no shift may show anything different.
-    for at, tab in tabs {
-      if is_crash { tab.reload() }
-      expect shown(tab) == before[at] and tab.is_visible("Breakfast, 5 pans, 1 solved")
-      if is_crash or (plays and at == opened) { continue }
-      tab.click("Undo")
-      expect shown(tab) == undone[at]
-      tab.click("Redo")
-    }
+// A browser keeps texts and files. It's the texts that a crash can lose.
+fn clear_texts(tab: BrowserTab) {
+  for area in [TabStorageArea.local, TabStorageArea.unsent] {
+    for key in tab.stored_keys(area) { tab.store(area, key, none, is_heard: false) }
   }
 }
 
-// Breakfast 1 is solved. Lunch 3 has pan 1 in rack A, and then a supposition put PAN in rack B.
-fn last_version(pan: Int) -> Text {
-  text = `{"level":"lunch","numbers":{"lunch":3,"dinner":8},"sheets":{"breakfast-1":WON,"lunch-3":{"entries":[A,{"cell":{"grid":"rack","index":1},"number":PAN}],"notes":[],"is_solved":false},"lunch-3/1":{"entries":[A],"notes":[],"is_solved":false}},"taken_in":{}}`
-  text
-    .replace("PAN", "{pan}")
-    .replace("[A", `[{"cell":{"grid":"rack","index":0},"number":1}`)
-    .replace("WON", won_sheet())
-}
-
-fn upgraded_tab() -> BrowserTab {
+test "work isn't kept in the browser's texts, so it opens without them" {
   tab = open_tab("/")
-  tab.store(:unsent, key, last_version(2))
-  tab.visit("/")
-  tab
-}
-
-test "the last version's work opens with its ticks, its suppositions and its latest shifts" {
-  tab = upgraded_tab()
-  expect drawn(tab, "rack") == "1 2 . . 4 . ." and marks(tab) == "rack B 1"
-  tab.click("Drop")
+  fill(tab, "rack", 0, 1)
+  clear_texts(tab)
   tab.reload()
-  expect drawn(tab, "rack") == "1 . . . 4 . ." and tab.is_disabled("Drop")
-  tab.click("Dinner, 9 pans, 0 solved")
-  expect tab.value("Shift") == "8"
-  tab.click("Breakfast, 5 pans, 1 solved")
-  for button in ["Start over", "Clear and start over"] { tab.click(button) }
-  tab.visit("/")
-  expect drawn(tab, "rack") == ". . . 4 ." and tab.is_visible("Breakfast, 5 pans, 0 solved")
-  solve_breakfast(tab)
-  expect tab.is_visible("Breakfast, 5 pans, 1 solved")
-    and tab.stored(:unsent, key) == last_version(2)
+  expect drawn(tab, "rack") == "1 . . 4 ."
 }
 
-test "a move in a tab with the last version replaces that shift's work, and no other's" {
-  lunch = upgraded_tab()
-  fill(lunch, "log", 0, 1)
-  breakfast = open_tab("/?shift=breakfast-1")
-  for button in ["Start over", "Clear and start over"] { breakfast.click(button) }
-  fill(breakfast, "rack", 0, 1)
-  lunch.store(:unsent, key, last_version(3))
+test "three suppositions open without the browser's texts, and a link carries none" {
+  tab = lunch_tab()
+  for pan in [2, 3, 5] {
+    tab.click("Suppose")
+    fill(tab, "rack", 1, pan)
+  }
+
+  tab.click("Copy a link to this shift")
+  expect (tab.copied() else "").ends_with("/?shift=lunch-3")
+  expect has_none_open(open_tab("/?shift=lunch-3", browser: "friend"))
+  clear_texts(tab)
+  for shown in ["3", "2", "."] {
+    tab.reload()
+    tab.click("Drop")
+    expect drawn(tab, "rack") == "1 {shown} . . 4 . ."
+  }
+
+  expect has_none_open(tab)
+}
+
+test "two tabs on one shift share their moves, and neither can undo the other's" {
+  first = open_tab("/")
+  second = open_tab("/")
+  fill(first, "rack", 0, 1)
+  fill(second, "rack", 4, 5)
   wait(1s)
-  expect all_drawn(lunch) == "1 3 . . 4 . . / . . 3 . . . . / . . . . 6 . 1"
-    and marks(lunch) == "rack B 1"
-  expect drawn(breakfast, "rack") == "1 . . 4 ." and breakfast.is_enabled("Undo")
+  expect drawn(first, "rack") == "1 . . 4 5" and drawn(second, "rack") == "1 . . 4 5"
+  expect first.is_disabled("Undo") and second.is_enabled("Undo")
 }
 
-test "a move before a crash's loss has come back doesn't cost the last version's solved shift" {
-  tab = upgraded_tab()
-  with_stale_text(tab, each(none, some(`{"sheets":{"breakfast-1":{}}}`)), () => {
-    tab.visit("/?shift=breakfast-1")
-    tab.press("1")
-  })
+test "two tabs on different shifts leave each other alone" {
+  first = open_tab("/?shift=breakfast-1")
+  second = open_tab("/?shift=lunch-1")
+  fill(first, "rack", 0, 1)
+  fill(second, "order", 0, 7)
+  wait(1s)
+  expect first.is_enabled("Undo")
+  for tab in [first, second] { tab.reload() }
+  expect drawn(first, "rack") == "1 . . 4 ." and drawn(second, "order") == "7 3 . 1 . . ."
+}
 
-  expect tab.is_visible("Spotless!") and tab.is_visible("Breakfast, 5 pans, 1 solved")
-  tab.reload()
-  expect tab.is_visible("Spotless!")
+test "a supposition can be dropped in another tab" {
+  first = lunch_tab()
+  first.click("Suppose")
+  fill(first, "rack", 1, 2)
+  second = open_tab("/?shift=lunch-3")
+  expect drawn(second, "rack") == "1 2 . . 4 . ."
+  for tab in [first, second] {
+    // The 2 is wrong, but only the answer shows that.
+    expect marks(tab) == "rack B 1"
+      and outlook(tab) == "1 supposition open. Nothing has broken yet."
+  }
+
+  second.click("Drop")
+  wait(1s)
+  for tab in [first, second] { expect all_drawn(tab) == lunch_begun and has_none_open(tab) }
+}
+
+test "two tabs hear each other's Suppose and Keep, though no number changes" {
+  first = lunch_tab()
+  second = open_tab("/?shift=lunch-3")
+  for tab in [first, second, first] { tab.click("Suppose") }
+  wait(1s)
+  expect first.is_disabled("Suppose") and second.is_disabled("Suppose")
+  for tab in [second, first, second] { tab.click("Keep") }
+  wait(1s)
+  expect has_none_open(first) and has_none_open(second) and first.is_disabled("Undo")
+}
+
+test "the game goes on when nothing can be saved" {
+  tab = open_tab("/")
+  tab.set_storage_full(true)
+  fill(tab, "rack", 0, 1)
+  fill(tab, "rack", 4, 5)
+  expect drawn(tab, "rack") == "1 . . 4 5"
 }
 
 test "moves that couldn't be saved outlast another tab's save of another shift" {
@@ -142,4 +147,16 @@ test "moves that couldn't be saved outlast another tab's save of another shift" 
   fill(open_tab("/?shift=lunch-1"), "order", 0, 7)
   wait(1s)
   expect drawn(tab, "rack") == "1 . . 4 ." and tab.is_enabled("Undo")
+}
+
+test "storage that can't be read is a fresh start" {
+  tab = open_tab("/")
+  tab.store(:local, "dishwashers-rack", "not json")
+  tab.store(:unsent, "dishwashers-rack", "not json")
+  for key in ["shifts/breakfast-1", "visits/any"] {
+    tab.store_file("dishwashers-rack-{key}", "not json".bytes)
+  }
+
+  tab.reload()
+  expect drawn(tab, "rack") == ". . . 4 ."
 }

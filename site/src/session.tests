@@ -1,5 +1,5 @@
-import test_tabs { TabStorageArea, css, open_blank_tab, open_tab, wait }
-import ./helpers { cell, drawn, fill, forget_texts, marked, solve_breakfast }
+import test_tabs { css, open_tab, wait }
+import ./helpers { cell, drawn, fill, marked, solve_breakfast }
 
 with test_tabs
 
@@ -28,19 +28,6 @@ test "coming back to a shift selects its first blank, with Notes off and nothing
 
   expect marked(tab, "selected") == ["Rack slot C: blank"] and tab.is_disabled("Undo")
   expect tab.attribute("Notes", "aria-pressed") == "false" and tab.is_visible("Log slot B: maybe 2")
-}
-
-test "a new visit carries on where the last one stopped" {
-  tab = open_tab("/")
-  tab.click(lunch)
-  fill(tab, "order", 0, 7)
-  tab.click("Notes")
-  tab.press("right")
-  tab.press("right")
-  tab.press("2")
-  tab.visit("/")
-  expect drawn(tab, "order") == "7 3 . 1 . . ."
-  expect tab.is_visible("Minute 3 of the order: maybe 2")
 }
 
 test "a copied link opens the same puzzle for a friend, without the answers" {
@@ -159,55 +146,6 @@ test "the question is withdrawn if another tab changes the work that it's about"
   expect first.count(css("dialog")) == 0 and first.is_visible("Breakfast, 5 pans, 1 solved")
 }
 
-test "two tabs on one shift share their moves, and neither can undo the other's" {
-  first = open_tab("/")
-  second = open_tab("/")
-  fill(first, "rack", 0, 1)
-  fill(second, "rack", 4, 5)
-  wait(1s)
-  expect drawn(first, "rack") == "1 . . 4 5" and drawn(second, "rack") == "1 . . 4 5"
-  expect first.is_disabled("Undo") and second.is_enabled("Undo")
-}
-
-test "two tabs on different shifts leave each other alone" {
-  first = open_tab("/?shift=breakfast-1")
-  second = open_tab("/?shift=lunch-1")
-  fill(first, "rack", 0, 1)
-  fill(second, "order", 0, 7)
-  wait(1s)
-  expect first.is_enabled("Undo")
-  for tab in [first, second] { tab.reload() }
-  expect drawn(first, "rack") == "1 . . 4 ." and drawn(second, "order") == "7 3 . 1 . . ."
-}
-
-test "the game goes on when nothing can be saved" {
-  tab = open_tab("/")
-  tab.set_storage_full(true)
-  fill(tab, "rack", 0, 1)
-  fill(tab, "rack", 4, 5)
-  expect drawn(tab, "rack") == "1 . . 4 5"
-}
-
-test "work outlasts a browser that's killed" {
-  tab = open_tab("/")
-  fill(tab, "rack", 0, 1)
-  forget_texts(tab)
-  tab.reload()
-  expect drawn(tab, "rack") == "1 . . 4 ."
-}
-
-test "storage that can't be read is a fresh start" {
-  tab = open_tab("/")
-  tab.store(:local, "dishwashers-rack", "not json")
-  tab.store(:unsent, "dishwashers-rack", "not json")
-  for key in ["shifts/breakfast-1", "visits/any"] {
-    tab.store_file("dishwashers-rack-{key}", "not json".bytes)
-  }
-
-  tab.reload()
-  expect drawn(tab, "rack") == ". . . 4 ."
-}
-
 // site/test/shifts.sh pins every puzzle in a native build. This shows that the page's script
 // agrees.
 test "a link to the last shift of each level opens the puzzle that it always has" {
@@ -221,42 +159,4 @@ test "a link to the last shift of each level opens the puzzle that it always has
     tab = open_tab("/?shift={level}-9999", browser: level)
     expect ["rack", "log", "order"].map(grid => drawn(tab, grid)).join(" / ") == clues
   }
-}
-
-test "work that earlier versions of the page saved still opens" {
-  text = `{"level":"lunch","numbers":{"lunch":12},"sheets":{"lunch-12":{"entries":[{"cell":{"grid":"rack","index":0},"number":1}],"notes":[{"cell":{"grid":"log","index":1},"number":2}],"is_solved":false}}}`
-  for area in [TabStorageArea.local, TabStorageArea.unsent] {
-    tab = open_blank_tab(browser: area.name)
-
-    // A test can't store in `:unsent` until the page has been opened.
-    if area == :unsent { tab.visit("/") }
-    tab.store(area, "dishwashers-rack", text)
-    tab.visit("/")
-    expect drawn(tab, "rack") == "1 . . . . . 4" and tab.is_visible("Log slot B: maybe 2")
-  }
-}
-
-// What the first version of the page saves for one pan in rack slot A of the first breakfast.
-fn saved_earlier(pan: Int) -> Text {
-  `{"sheets":{"breakfast-1":{"entries":[{"cell":{"grid":"rack","index":0},"number":PAN}]}}}`.replace(
-    "PAN",
-    "{pan}",
-  )
-}
-
-test "the first version's work is taken in whenever it changes, and only then" {
-  tab = open_blank_tab()
-  tab.store(:local, "dishwashers-rack", saved_earlier(1))
-  tab.visit("/")
-  fill(tab, "rack", 4, 5)
-  tab.reload()
-  expect drawn(tab, "rack") == "1 . . 4 5"
-
-  // That version is still open in another tab.
-  tab.store(:local, "dishwashers-rack", saved_earlier(2))
-  wait(1s)
-  expect drawn(tab, "rack") == "2 . . 4 ."
-  tab.store(:local, "dishwashers-rack", saved_earlier(3), is_heard: false)
-  tab.reload()
-  expect drawn(tab, "rack") == "3 . . 4 ."
 }

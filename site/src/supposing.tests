@@ -2,20 +2,11 @@
 import random
 import test_tabs { BrowserTab, css, open_tab, wait }
 import ./helpers {
-  all_drawn, cell, drawn, fill, forget_texts, lunch_begun, lunch_tab, marked, marks,
-  saved_breakfast, solve_breakfast, won_sheet,
+  all_drawn, cell, drawn, fill, has_none_open, lunch_begun, lunch_tab, marked, marks, outlook,
+  saved_breakfast, solve_breakfast,
 }
 
 with test_tabs
-
-fn line(tab: BrowserTab) -> Text { tab.texts(css("#what-broke")).join("") }
-
-fn has_none_open(tab: BrowserTab) -> Bool {
-  tab.is_enabled("Suppose")
-    and tab.is_disabled("Keep")
-    and tab.is_disabled("Drop")
-    and tab.count(css(".mark, #what-broke")) == 0
-}
 
 test "a supposition is dropped, and Undo and Redo take that as one step" {
   tab = lunch_tab()
@@ -23,13 +14,13 @@ test "a supposition is dropped, and Undo and Redo take that as one step" {
   tab.click("Suppose")
   expect all_drawn(tab) == lunch_begun and marks(tab) == ""
   fill(tab, "log", 5, 7)
-  expect marks(tab) == "log F 1" and line(tab) == "1 supposition open. Rewinding objects."
+  expect marks(tab) == "log F 1" and outlook(tab) == "1 supposition open. Rewinding objects."
   expect tab.is_visible("Log slot F: minute 7, changed in supposition 1")
   tab.click("Drop")
   expect all_drawn(tab) == lunch_begun and has_none_open(tab)
   tab.click("Undo")
   expect drawn(tab, "log") == "1 2 3 . . 7 ." and marks(tab) == "log F 1"
-  expect line(tab) == "1 supposition open. Rewinding objects."
+  expect outlook(tab) == "1 supposition open. Rewinding objects."
   tab.click("Redo")
   expect all_drawn(tab) == lunch_begun and has_none_open(tab)
 }
@@ -67,9 +58,9 @@ test "three can be open, and one that's kept belongs to the one around it" {
 
   expect marks(tab) == "rack C 3, log F 1, log G 2" and tab.is_disabled("Suppose")
   tab.press("s")
-  expect line(tab) == "3 suppositions open. The rack is out of order."
+  expect outlook(tab) == "3 suppositions open. The rack is out of order."
   tab.press("d")
-  expect line(tab) == "2 suppositions open. Nothing has broken yet."
+  expect outlook(tab) == "2 suppositions open. Nothing has broken yet."
   supposed = "1 . . . 4 . . / 1 2 3 . . 6 7 / . . . . 6 . 1"
   expect all_drawn(tab) == supposed
   tab.click("Keep")
@@ -207,71 +198,6 @@ test "nor do they act in a field, behind the guide, or with Ctrl, Alt or Command
   expect has_none_open(tab) and tab.is_disabled("Undo")
 }
 
-test "a supposition can be dropped in another tab" {
-  first = lunch_tab()
-  first.click("Suppose")
-  fill(first, "rack", 1, 2)
-  second = open_tab("/?shift=lunch-3")
-  expect drawn(second, "rack") == "1 2 . . 4 . ."
-  for tab in [first, second] {
-    // The 2 is wrong, but only the answer shows that.
-    expect marks(tab) == "rack B 1" and line(tab) == "1 supposition open. Nothing has broken yet."
-  }
-
-  second.click("Drop")
-  wait(1s)
-  for tab in [first, second] { expect all_drawn(tab) == lunch_begun and has_none_open(tab) }
-}
-
-test "two tabs hear each other's Suppose and Keep, though no number changes" {
-  first = lunch_tab()
-  second = open_tab("/?shift=lunch-3")
-  for tab in [first, second, first] { tab.click("Suppose") }
-  wait(1s)
-  expect first.is_disabled("Suppose") and second.is_disabled("Suppose")
-  for tab in [second, first, second] { tab.click("Keep") }
-  wait(1s)
-  expect has_none_open(first) and has_none_open(second) and first.is_disabled("Undo")
-}
-
-test "all three outlast a browser that's killed, and a link carries none" {
-  tab = lunch_tab()
-  for pan in [2, 3, 5] {
-    tab.click("Suppose")
-    fill(tab, "rack", 1, pan)
-  }
-
-  tab.click("Copy a link to this shift")
-  expect (tab.copied() else "").ends_with("/?shift=lunch-3")
-  expect has_none_open(open_tab("/?shift=lunch-3", browser: "friend"))
-  forget_texts(tab)
-  for shown in ["3", "2", "."] {
-    tab.reload()
-    tab.click("Drop")
-    expect drawn(tab, "rack") == "1 {shown} . . 4 . ."
-  }
-
-  expect has_none_open(tab)
-}
-
-test "an older save opens with none" {
-  tab = open_tab("/?shift=lunch-3")
-  text = `{"level":"lunch","numbers":{"lunch":3},"sheets":{"lunch-3":{"entries":[{"cell":{"grid":"rack","index":0},"number":1}],"notes":[],"is_solved":false}},"taken_in":{}}`
-  tab.store(:unsent, "dishwashers-rack", text)
-  tab.reload()
-  expect drawn(tab, "rack") == "1 . . . 4 . ." and has_none_open(tab)
-}
-
-// An earlier version knows nothing of suppositions, and saves only the shift's own sheet.
-test "a shift that was won in a tab with an earlier version has none left to drop" {
-  tab = open_tab("/")
-  text = `{"sheets":{"breakfast-1/1":{},"breakfast-1":WON}}`.replace("WON", won_sheet())
-  tab.store(:unsent, "dishwashers-rack", text)
-  tab.reload()
-  tab.press("d")
-  expect tab.is_visible("Spotless!") and tab.is_visible("Breakfast, 5 pans, 1 solved")
-}
-
 test "the line gives the first thing that has broken, and drops nothing" {
   tab = open_tab("/")
   tab.click("Suppose")
@@ -282,7 +208,7 @@ test "the line gives the first thing that has broken, and drops nothing" {
     ([("rack", 0, 3)].list(), "The rack is out of order."),
   ] {
     for (grid, index, number) in entries { fill(tab, grid, index, number) }
-    expect line(tab) == "1 supposition open. {broken}"
+    expect outlook(tab) == "1 supposition open. {broken}"
     expect tab.has_text(css("#replaying"), "one of your entries is wrong")
   }
 }
@@ -307,7 +233,7 @@ test "the line agrees with the cards beside the kitchen, whatever is written" {
       "Nothing has broken yet."
     }
 
-    expect line(tab) == "1 supposition open. {expected}"
+    expect outlook(tab) == "1 supposition open. {expected}"
     seen.add(expected)
     if rng.chance(0.1) {
       for key in ["d", "s"] { tab.press(key) }
@@ -333,10 +259,10 @@ test "a hint erases an unmarked mistake first, and then drops from the lowest wr
   expect marked(tab, "hinted") == ["Rack slot B: pan 2, changed in supposition 2"]
   tab.click("Drop supposition 2 and any inside it")
   expect all_drawn(tab) == "1 . . . 4 . . / 1 2 3 . . 6 . / 2 . . . 6 . 1"
-  expect line(tab).starts_with("1 supposition open.") and marks(tab) == "log F 1"
+  expect outlook(tab).starts_with("1 supposition open.") and marks(tab) == "log F 1"
   expect tab.count(css("#hint")) == 0
   tab.click("Undo")
-  expect line(tab).starts_with("3 suppositions open.")
+  expect outlook(tab).starts_with("3 suppositions open.")
   expect marks(tab) == "rack B 2, rack G 3, log F 1, order A 3"
 }
 
@@ -366,7 +292,7 @@ test "a hint that writes back what a supposition erased takes the mark away" {
   expect marks(tab) == "rack A 1"
   for _ in 0..3 { tab.press("h") }
   expect drawn(tab, "rack") == "1 . . . 4 . ." and marks(tab) == ""
-  expect line(tab) == "1 supposition open. Nothing has broken yet."
+  expect outlook(tab) == "1 supposition open. Nothing has broken yet."
 }
 
 // The spoken names of the first three cells of the rack, which give their numbers and notes.
@@ -421,7 +347,7 @@ test "Drop shows what was there at its Suppose, through any moves, Undos and rel
     }
 
     expect work_shown(tab) == model.shown
-    expect (line(tab).first_bytes(1).to_int() else 0) == model.at_suppose.size
+    expect (outlook(tab).first_bytes(1).to_int() else 0) == model.at_suppose.size
   }
 
   expect drops >= 5
