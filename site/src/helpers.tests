@@ -47,14 +47,20 @@ pub fn guesses(rack: Str = "", log: Str = "", order: Str = "") -> List<RawJson> 
     for index, word in numbers.words().list() {
       if word == "." { continue }
       number = word.to_int() else panic("{word} isn't a number")
-      found.push(json.fill_raw(`{"cell": {"grid": ?, "index": ?}, "number": ?}`, grid, index, number))
+      found.push(
+        json.fill_raw(`{"cell": {"grid": ?, "index": ?}, "number": ?}`, grid, index, number)
+      )
     }
   }
 
   found
 }
 
-pub fn sheet(entries: List<RawJson>, notes: List<RawJson> = [], is_solved: Bool = false) -> RawJson {
+pub fn sheet(
+  entries: List<RawJson>,
+  notes: List<RawJson> = [],
+  is_solved: Bool = false,
+) -> RawJson {
   json.fill_raw(`{"entries": ?, "notes": ?, "is_solved": ?}`, entries, notes, is_solved)
 }
 

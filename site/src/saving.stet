@@ -1,10 +1,17 @@
 // What the browser keeps. Each shift has a record of its own, which only a move in that shift
 // writes, so no tab can write over another shift from a copy that's out of date.
+//
+// A shift may also inherit work from old_saves.stet. In a browser that has only ever had today's
+// page, that has no work, and gives each level's first shift as its latest.
 import storage
 import widgets/toasts
-import ./rules/progress { Progress, Record, Shift, Work }
+import ./old_saves
 import ./rules/puzzle { Level }
+import ./rules/record { Record }
+import ./rules/shift { Shift }
+import ./rules/work { Work }
 
+// By the shift's name.
 live records = storage.records<Record>("dishwashers-rack-shifts")
 
 // The shift that was last open at each level, by the level's name, and the last one of all.
@@ -13,24 +20,9 @@ const any_level = "any"
 
 pub live is_loading = @records.is_loading or @visits.is_loading
 
-// Earlier versions of the page save in these, and may still be open in another tab. They must only
-// be read: after a crash, a write to `:unsent` would stop what was lost there from coming back.
-live first_version = storage.slot("dishwashers-rack", Progress {})
-live later_versions = storage.slot("dishwashers-rack", @first_version.value, area: :unsent)
-
-live earlier = {
-  var merged = copy @later_versions.value
-  merged.take_in(@first_version.value.sheets)
-  merged
-}
-
 pub fn work(shift: Shift) -> Work { work_named(shift.name()) }
 
-fn work_named(name: Str) -> Work { record_named(name).work(@earlier.work(name)) }
-
-// Moves that were made while the browser refused to read the records. Saving them could replace
-// work that the player hasn't seen.
-var held_back = Map<Text, Record>()
+fn work_named(name: Str) -> Work { record_named(name).work(old_saves.work_named(name)) }
 
 fn record_named(name: Str) -> Record {
   @records.all.get(name) else @held_back.get(name) else Record {}
@@ -40,8 +32,19 @@ pub fn save(shift: Shift, work: Work) {
   if @is_loading { panic("a move would replace work that hasn't been read yet") }
   name = shift.name()
   var record = record_named(name)
-  record.save(work, @earlier.work(name))
-  if not @records.is_unavailable or @records.all.has(name) { return @records.set(name, record) }
+  record.save(work, old_saves.work_named(name))
+  if is_unread(name) { return hold_back(name, record) }
+  @records.set(name, record)
+}
+
+// Whether the browser refused to read this shift's record. Saving could then replace work that the
+// player hasn't seen.
+fn is_unread(name: Str) -> Bool { @records.is_unavailable and not @records.all.has(name) }
+
+// The moves in such shifts, which last as long as the tab does.
+var held_back = Map<Text, Record>()
+
+fn hold_back(name: Str, take record: Record) {
   if @held_back.is_empty() {
     toasts.show(
       "This browser won’t open your saved work, so your moves aren’t being saved.",
@@ -53,7 +56,7 @@ pub fn save(shift: Shift, work: Work) {
 }
 
 live solved = {
-  names = Set.of(@records.all.keys() + @held_back.keys() + @earlier.sheets.keys())
+  names = Set.of(@records.all.keys() + @held_back.keys() + old_saves.sheet_names())
   var shifts = List<Shift>()
   for name in names {
     if work_named(name).sheet.is_solved and Shift.from_name(name) is some(shift) {
@@ -66,11 +69,9 @@ live solved = {
 
 pub fn solved_count(level: Level) -> Int { @solved.count(shift => shift.level == level) }
 
-pub fn latest(level: Level) -> Shift { @visits.all.get(level.name) else @earlier.latest(level) }
+pub fn latest(level: Level) -> Shift { @visits.all.get(level.name) else old_saves.latest(level) }
 
-pub fn latest_of_all() -> Shift {
-  @visits.all.get(any_level) else @earlier.latest(@earlier.level)
-}
+pub fn latest_of_all() -> Shift { @visits.all.get(any_level) else old_saves.latest_of_all() }
 
 pub fn visit(shift: Shift) {
   if latest(shift.level) != shift { @visits.set(shift.level.name, shift) }

@@ -5,7 +5,8 @@ import widgets/dialog
 import ./rules/attempt { Attempt }
 import ./rules/board { Cell, Guess }
 import ./rules/game { Game, Hint }
-import ./rules/progress { Shift, ShiftNumber, work_of }
+import ./rules/shift { Shift, ShiftNumber }
+import ./rules/work { work_of }
 import ./rules/puzzle
 import ./rules/survey
 import ./saving

@@ -5,7 +5,7 @@ import ../explanation
 import ../rules/board { Board, Guess }
 import ../rules/game { Hint }
 import ../rules/hints { Step }
-import ../rules/progress { ShiftNumber }
+import ../rules/shift { ShiftNumber }
 import ../rules/puzzle { Level }
 import ../saving
 import ../session

@@ -2,7 +2,7 @@
 import browser
 import icons { Icon }
 import widgets/toasts
-import ../rules/progress { ShiftNumber }
+import ../rules/shift { ShiftNumber }
 import ../rules/puzzle { Level }
 import ../saving
 import ../session

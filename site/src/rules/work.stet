@@ -1,24 +1,11 @@
-// What's kept between visits. A puzzle isn't saved, since its level and number make it again.
+// The player's work on one shift, in the form in which it's saved.
 import json { Json }
-import ./attempt { Attempt, most_open }
+import ./attempt { Attempt }
 import ./board { Board, Cell, Guess }
 import ./game { Game }
-import ./puzzle { Level, Puzzle }
+import ./puzzle { Puzzle }
 
-pub type ShiftNumber = Int where 1 <= it <= 9999, "Shifts are numbered from 1 to 9999."
-
-pub data Shift { level: Level, number: ShiftNumber }
-pub Shift is Json
-
-// The name that a shift has in a link and in storage, such as "lunch-12".
-pub fn Shift.name(self) -> Text { "{@level.name}-{@number}" }
-
-pub fn Shift.from_name(name: Str) -> Shift? {
-  (level, some(number)) = name.cut('-') else return none
-  Shift { level: try Level.from_name(level), number: try ShiftNumber.of(try number.to_int()) }
-}
-
-// The player's work on one shift.
+// What the player has written in one game.
 pub data Sheet { entries: List<Guess> = [], notes: List<Guess> = [], is_solved: Bool = false }
 pub Sheet is Json
 
@@ -146,99 +133,9 @@ pub proof fn work_reads_back(attempt: Attempt) {
   }
 }
 
-// A shift's work, and what earlier versions of the page had for that shift when it was saved.
-pub data Save { work: Work, earlier: Work? = none }
-pub Save is Json
-
-// All that's saved for one shift, with the latest last. There's a save for each `earlier` that the
-// shift has been played on, since after a crash the page may see a stale one for a moment.
-pub data Record { saves: List<Save> = [] }
-pub Record is Json
-
-// Work that an earlier version has changed since the shift was saved takes that save's place.
-pub fn Record.work(self, earlier: Work?) -> Work {
-  claim if earlier is some(work) and @saves.all(save => save.earlier != earlier) { result == work }
-
-  work = earlier else return @saves.last()?.work else Work {}
-  @saves.last_where(save => save.earlier == earlier)?.work else work
-}
-
-pub fn Record.save(edit self, work: Work, earlier: Work?) {
-  claim @work(earlier) == work
-
-  // A move on a stale copy of an earlier version's work costs nothing once the true one is back.
-  claim every other: Work { earlier == other or @work(other) == (old self).work(other) }
-
-  @saves.retain(save => save.earlier != earlier)
-  @saves.push(Save { work, earlier })
-}
-
-// What earlier versions of the page save, with every shift in one value.
-pub data Progress {
-  level: Level = :breakfast,
-  // The shift that was last open at each level, by the level's name.
-  numbers: Map<Text, ShiftNumber> = Map(),
-  // A supposition's sheet is under a name such as "lunch-12/1".
-  sheets: Map<Text, Sheet> = Map(),
-  // The sheets that the first version had saved, when they were last taken in.
-  taken_in: Map<Text, Sheet> = Map(),
-}
-
-pub Progress is Json
-
-pub fn Progress.latest(self, level: Level) -> Shift {
-  Shift { level, number: @numbers.get(level.name) else 1 }
-}
-
-pub fn Progress.work(self, name: Str) -> Work? {
-  sheet = try @sheets.get(name)
-  var starts = List<Sheet>()
-  for number in 1..=most_open { starts.push(@sheets.get("{name}/{number}") else break) }
-
-  Work { sheet, starts }
-}
-
-// Takes each sheet that the first version of the page has changed, and leaves the others alone.
-pub fn Progress.take_in(edit self, earlier: Map<Text, Sheet>) {
-  claim @taken_in == earlier and @level == old @level and @numbers == old @numbers
-  claim every name: Text {
-    is_new = earlier.has(name) and earlier.get(name) != (old @taken_in).get(name)
-    @sheets.get(name) == (if is_new { earlier.get(name) } else { (old @sheets).get(name) })
-  }
-
-  for name, sheet in earlier {
-    if @taken_in.get(name) != sheet { @sheets[name] = sheet }
-  }
-
-  @taken_in = earlier
-}
-
-test "a shift's name reads back" (shift: Shift) { expect Shift.from_name(shift.name()) == shift }
-
-test "other names are refused" {
-  for name in [
-    "", "lunch", "lunch-", "lunch-0", "lunch--1", "lunch-10000", "brunch-1", "lunch-1-2",
-    "lunch-1/2",
-  ] {
-    expect Shift.from_name(name) is none
-  }
-}
-
 test "any sheet gives a game that keeps its clues, and is saved as it is" (sheet: Sheet) {
   breakfast = puzzle.generate(:breakfast, 1)
   game = sheet.played_on(breakfast)
   expect game.board.rack[3] == 4 and game.board.order[4] == 3
   expect sheet_of(game).played_on(breakfast) == game
-}
-
-test "any work gives an attempt that's saved as it is" (
-  record: Record,
-  work: Work,
-  earlier: Work?,
-) {
-  breakfast = puzzle.generate(:breakfast, 1)
-  played = work.played_on(breakfast)
-  var saved = copy record
-  saved.save(work_of(played), earlier)
-  expect json.decode<Record>(json.encode(saved)).work(earlier).played_on(breakfast) == played
 }
