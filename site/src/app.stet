@@ -44,7 +44,7 @@ view Page() {
           <show.Show
             key={session.shift.name()}
             board={session.game.board}
-            starts_itself={session.has_just_won}
+            starts_itself={session.became_solved_here}
           />
         } else {
           <play.Grids/>

@@ -70,8 +70,8 @@ fn run(action: Action) {
   }
 }
 
-// A 1 in ink that may turn out to be the start of 10, 11 or 12. `moves` is the count just after it.
-data LeadingOne { cell: Cell, time: F64, moves: Int, before: Checkpoint }
+// A 1 in ink that may turn out to be the start of 10, 11 or 12. The count is from just after it.
+data LeadingOne { cell: Cell, time: F64, change_count: Int, before: Checkpoint }
 
 var leading_one: LeadingOne? = none
 
@@ -82,17 +82,22 @@ fn type_number(number: Int, time: F64) {
     // A win took the cells off the screen, and the focus with them.
     if session.is_solved { Window.focus(play.id_of(one.cell)) }
     session.go_back_to(one.before)
-    return session.write(joined)
+    return session.pick(joined)
   }
 
   if session.is_solved { return }
-  if number != 1 or session.is_noting { return session.write(number) }
+  if number != 1 or session.is_noting { return session.pick(number) }
   before = session.checkpoint()
-  session.write(1)
-  @leading_one = LeadingOne { cell: session.selected, time, moves: session.moves, before }
+  session.pick(1)
+  @leading_one = LeadingOne {
+    cell: session.selected,
+    time,
+    change_count: session.change_count,
+    before,
+  }
 }
 
 fn joined_to(one: LeadingOne, number: Int, time: F64) -> Int? {
-  if (one.cell, one.moves) != (session.selected, session.moves) { return none }
+  if (one.cell, one.change_count) != (session.selected, session.change_count) { return none }
   digits.after_one(number, time - one.time, session.is_noting, session.game.board.pans())
 }

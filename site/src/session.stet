@@ -19,8 +19,9 @@ pub live game = @attempt.game
 pub var selected = first_blank(@game)
 pub var is_noting = false
 
-// Whether the last move solved the puzzle, as opposed to its being found solved.
-pub var has_just_won = false
+// Whether the shift became solved by a change in this tab, which is a win or the Undo of a Start
+// over. It's false for one that was opened solved, or was solved in another tab.
+pub var became_solved_here = false
 pub var hint: Hint? = none
 pub var is_hint_explained = false
 
@@ -28,7 +29,7 @@ pub var is_hint_explained = false
 pub var last_number: Guess? = none
 
 // This goes up with every change to the game, so that others can tell whether there has been one.
-pub var moves = 0
+pub var change_count = 0
 var history = History<Attempt>.new()
 
 pub live is_solved = @game.board.is_solved()
@@ -100,10 +101,8 @@ fn catch_up() {
 fn adopt(take other: Attempt) {
   @attempt = other
   @history.clear()
-  @has_just_won = false
-  @last_number = none
-  close_hint()
-  @moves += 1
+  @became_solved_here = false
+  after_any_change()
 
   // A question that's still up was about other work, and may not have mentioned the tick.
   ask_to_start_over.stop()
@@ -127,43 +126,35 @@ pub action ask_to_start_over() {
 
 // Undo brings the work back, even if the puzzle was solved.
 pub fn start_over() {
-  fresh = Attempt(Game(@game.puzzle))
-  @history.record(replace(edit @attempt, fresh))
+  make_move(it => it = Attempt(Game(it.game.puzzle)))
   @selected = first_blank(@game)
-  changed()
 }
 
 pub fn select(cell: Cell) { @selected = cell }
 
 pub fn toggle_noting() { @is_noting = not @is_noting }
 
-// Whether a number can be written in the selected cell, in ink or in pencil as the case may be.
-pub fn can_write(number: Int) -> Bool {
+// Whether a number can go in the selected cell, in ink or as a note as the case may be.
+pub fn can_pick(number: Int) -> Bool {
   is_free = @game.board.at(@selected) is none and @game.board.find(@selected.grid, number) is none
   @game.accepts(Guess { cell: @selected, number }) and (is_free or not @is_noting)
 }
 
-pub fn write(number: Int) {
-  if not can_write(number) { return }
+// What a number's button or key does.
+pub fn pick(number: Int) {
+  if not can_pick(number) { return }
   guess = Guess { cell: @selected, number }
-  if not @is_noting { return enter(guess) }
-  var next = copy @game
-  next.toggle_note(guess)
-  move_to(next)
+  if @is_noting { make_move(it => it.toggle_note(guess)) } else { enter(guess) }
 }
 
-// A number and any last number that follows from it are one step.
+// A number and any last number that follows from it are one move.
 fn enter(guess: Guess) {
   var written: Guess? = none
-  make_step(it => { written = it.enter(guess) })
+  make_move(it => { written = it.enter(guess) })
   @last_number = written
 }
 
-pub fn erase() {
-  var next = copy @game
-  next.erase(@selected)
-  move_to(next)
-}
+pub fn erase() { make_move(it => it.erase(@selected)) }
 
 // A hint comes in stages: where to look, then why, and at last the move itself.
 pub fn take_hint() {
@@ -173,16 +164,13 @@ pub fn take_hint() {
 
 fn follow_hint() {
   shown = @hint else return
-  var next = copy @game
   match shown {
     :mistake(guess) if @attempt.mark(guess.cell) is some(number) =>
-      return make_step(it => it.drop_from(number))
-    :mistake(guess) => next.erase(guess.cell)
-    :step(step, _) if @is_hint_explained => return enter(step.guess())
+      make_move(it => it.drop_from(number))
+    :mistake(guess) => make_move(it => it.erase(guess.cell))
+    :step(step, _) if @is_hint_explained => enter(step.guess())
     :step(_, _) => @is_hint_explained = true
   }
-
-  move_to(next)
 }
 
 pub fn close_hint() {
@@ -190,31 +178,29 @@ pub fn close_hint() {
   @is_hint_explained = false
 }
 
-pub fn suppose() { make_step(it => it.suppose()) }
+pub fn suppose() { make_move(it => it.suppose()) }
 
 // Keep and Drop may take a grid's marks away, but its last number isn't written. Keep must change
 // no number, and Drop must give back exactly what was there.
-pub fn keep() { make_step(it => it.keep()) }
+pub fn keep() { make_move(it => it.keep()) }
 
-pub fn drop() { make_step(it => it.drop()) }
+pub fn drop() { make_move(it => it.drop()) }
 
-fn move_to(next: Game) { make_step(it => it.play(next)) }
-
-// Makes a change as one step for Undo, unless it changes nothing.
-fn make_step(change: fn(edit Attempt)) {
+// Every move comes through here, and is one step for Undo, unless it changes nothing.
+fn make_move(change: fn(edit Attempt)) {
   var next = copy @attempt
   change(edit next)
   if next == @attempt { return }
   @history.record(replace(edit @attempt, next))
-  changed()
+  after_own_change()
 }
 
 pub fn undo() {
-  if @can_undo and @history.undo(edit @attempt) { changed() }
+  if @can_undo and @history.undo(edit @attempt) { after_own_change() }
 }
 
 pub fn redo() {
-  if @history.redo(edit @attempt) { changed() }
+  if @history.redo(edit @attempt) { after_own_change() }
 }
 
 // An attempt, with everything that Undo and Redo could make of it.
@@ -227,13 +213,18 @@ pub fn go_back_to(before: Checkpoint) {
   if before.attempt == @attempt { return }
   @attempt = before.attempt
   @history = before.history
-  changed()
+  after_own_change()
 }
 
-fn changed() {
-  @has_just_won = @is_solved
+fn after_own_change() {
+  @became_solved_here = @is_solved
+  after_any_change()
+  saving.save(@shift, work_of(@attempt))
+}
+
+// A hint and a last number are about the game as it was.
+fn after_any_change() {
   @last_number = none
   close_hint()
-  @moves += 1
-  saving.save(@shift, work_of(@attempt))
+  @change_count += 1
 }

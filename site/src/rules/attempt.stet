@@ -34,6 +34,24 @@ pub fn Attempt.play(edit self, take next: Game) {
   @game = next
 }
 
+pub fn Attempt.erase(edit self, cell: Cell) {
+  claim @game.puzzle == old @game.puzzle
+  claim if not @game.board.is_solved() { @starts == old @starts }
+
+  var next = copy @game
+  next.erase(cell)
+  @play(next)
+}
+
+pub fn Attempt.toggle_note(edit self, note: Guess) {
+  claim @game.puzzle == old @game.puzzle and @game.board == old @game.board
+  claim @starts == old @starts
+
+  var next = copy @game
+  next.toggle_note(note)
+  @play(next)
+}
+
 // What's in a cell once the player's own number has been written.
 spec fn left_by(guess: Guess, board: Board, cell: Cell) -> Int? {
   if cell == guess.cell { return guess.number }
@@ -63,8 +81,8 @@ spec fn is_right_after(guess: Guess, game: Game) -> Bool {
   }
 }
 
-// Writes a number in. If that leaves its grid with one blank and no mark, the grid's last number is
-// written too, and returned.
+// The player's move in ink. It writes their number, and if that leaves its grid with one blank and
+// no mark, it writes the grid's last number too, and returns that.
 pub fn Attempt.enter(edit self, guess: Guess) -> Guess? {
   spec before = old @game
   spec is_move = before.accepts(guess)
@@ -127,6 +145,7 @@ pub fn Attempt.enter(edit self, guess: Guess) -> Guess? {
   last
 }
 
+// Writes just the one number.
 fn Attempt.write(edit self, guess: Guess) {
   proved require @game.accepts(guess) and not @game.board.is_solved()
   claim @game.puzzle == old @game.puzzle and @game.notes == old @game.notes
@@ -138,7 +157,7 @@ fn Attempt.write(edit self, guess: Guess) {
   }
 
   var next = copy @game
-  next.enter(guess)
+  next.write(guess)
   @play(next)
 }
 

@@ -8,7 +8,7 @@ fn messy(level: Level, open: Int, seed: Int) -> Attempt {
     if depth > 0 { attempt.suppose() }
     var next = copy attempt.game
     for cell in rng.sample(next.puzzle.clues.blanks(), 3) {
-      next.enter(Guess { cell, number: 1 + rng.below(level.pans) })
+      next.write(Guess { cell, number: 1 + rng.below(level.pans) })
     }
 
     attempt.play(next)
@@ -35,7 +35,7 @@ test "following the hints mends any mess of suppositions, and solves the puzzle"
         continue
       }
       :mistake(wrong) => next.erase(wrong.cell)
-      :step(step, _) => next.enter(step.guess())
+      :step(step, _) => next.write(step.guess())
     }
 
     attempt.play(next)
@@ -51,9 +51,7 @@ fn one_short() -> Attempt {
   var attempt = Attempt(Game(puzzle.generate(:breakfast, 1)))
   expect attempt.enter(in_log(0, 1)) is none
   expect attempt.enter(in_log(1, 2)) == in_log(4, 5)
-  var next = copy attempt.game
-  next.erase(Cell { grid: :log, index: 4 })
-  attempt.play(next)
+  attempt.erase(Cell { grid: :log, index: 4 })
   attempt
 }
 

@@ -46,7 +46,7 @@ pub fn Game.accepts(self, guess: Guess) -> Bool {
 }
 
 // Writes a number in, which takes it from any other cell of that grid.
-pub fn Game.enter(edit self, guess: Guess) {
+pub fn Game.write(edit self, guess: Guess) {
   claim @puzzle == old @puzzle and @notes == old @notes
   claim if (old self).accepts(guess) {
     @board.at(guess.cell) == guess.number

@@ -57,7 +57,7 @@ pub fn Sheet.played_on(self, take puzzle: Puzzle) -> Game {
       board.has_room(given.clues, written, entry.cell, entry.number)
     }
 
-    game.enter(entry)
+    game.write(entry)
   }
 
   prove every written: Board {

@@ -18,8 +18,8 @@ pub view Pad() {
           class="plain key"
           class.used={session.game.board.find(@grid, number) is not none}
           aria-label="{if session.is_noting { "Note" } else { "Write" }} {words.number_name(@grid, number)}"
-          disabled={not session.can_write(number)}
-          on.click={session.write(number)}
+          disabled={not session.can_pick(number)}
+          on.click={session.pick(number)}
         >
           <art.Token grid={@grid} number={number} pans={@pans}/>
         </button>
