@@ -4,6 +4,7 @@ import site
 import widgets/dialog
 import widgets/toasts
 import widgets/tooltips
+import ./attention
 import ./keyboard
 import ./session
 import ./sound
@@ -39,7 +40,7 @@ view Page() {
       <SoundButton/>
     </header>
     <main>
-      <div class="kitchen" id="kitchen">
+      <div class="kitchen" id={attention.kitchen_id}>
         if session.is_solved {
           <show.Show
             key={session.shift.name()}
@@ -74,22 +75,6 @@ view Page() {
     <toasts.ToastList/>
     <tooltips.Tooltips/>
   </div>
-}
-
-var had_hint = false
-
-// In one column, a hint covers the bottom of the screen (views/coach.css), so the grids move up.
-task keep_hinted_cell_in_view {
-  restart on session.hint, session.is_hint_explained
-
-  was_hinting = replace(edit @had_hint, session.hint is not none)
-  if not Window.matches_media("(width < 62rem)") { return }
-  if session.hint is some(hint) {
-    Window.scroll_to("kitchen")
-    Window.scroll_into_view(play.id_of(hint.cell()))
-  } else if was_hinting {
-    Window.scroll_into_view("kitchen")
-  }
 }
 
 view SoundButton() {

@@ -1,11 +1,10 @@
 // Playing with the keys.
 import widgets/shortcuts { Command, Listener }
+import ./attention
 import ./rules/board { Cell }
 import ./rules/cursor { Direction }
 import ./rules/digits
 import ./session { Checkpoint }
-import ./views/pad
-import ./views/play
 
 pub type Action = move(Direction) | erase | notes | hint | suppose | keep | drop | undo | redo
 
@@ -57,16 +56,16 @@ fn run(action: Action) {
   match action {
     :move(direction) => {
       session.select(cursor.moved(session.game.board, session.selected, direction))
-      Window.focus(play.id_of(session.selected))
+      attention.focus(session.selected)
     }
     :erase => session.erase()
     :notes => session.toggle_noting()
     :hint => session.take_hint()
-    :suppose => pad.suppose()
+    :suppose => session.suppose()
     :keep => session.keep()
     :drop => session.drop()
     :undo => session.undo()
-    :redo => pad.redo()
+    :redo => session.redo()
   }
 }
 
@@ -79,8 +78,6 @@ var leading_one: LeadingOne? = none
 // plain 1 feel slow.
 fn type_number(number: Int, time: F64) {
   if @leading_one.take() is some(one) and joined_to(one, number, time) is some(joined) {
-    // A win took the cells off the screen, and the focus with them.
-    if session.is_solved { Window.focus(play.id_of(one.cell)) }
     session.go_back_to(one.before)
     return session.pick(joined)
   }

@@ -2,6 +2,7 @@
 import router
 import extra/undo { History }
 import widgets/dialog
+import ./attention
 import ./rules/attempt { Attempt }
 import ./rules/board { Cell, Guess }
 import ./rules/game { Game, Hint }
@@ -159,7 +160,9 @@ pub fn erase() { make_move(it => it.erase(@selected)) }
 // A hint comes in stages: where to look, then why, and at last the move itself.
 pub fn take_hint() {
   if @hint is none { @hint = @attempt.hint() } else { follow_hint() }
-  if @hint is some(hint) { @selected = hint.cell() }
+  shown = @hint else return
+  @selected = shown.cell()
+  attention.make_room_for_hint(@selected)
 }
 
 fn follow_hint() {
@@ -174,11 +177,16 @@ fn follow_hint() {
 }
 
 pub fn close_hint() {
+  if @hint is not none { attention.come_back_from_hint() }
   @hint = none
   @is_hint_explained = false
 }
 
-pub fn suppose() { make_move(it => it.suppose()) }
+pub fn suppose() {
+  if not @attempt.can_suppose() { return }
+  make_move(it => it.suppose())
+  attention.show_kitchen()
+}
 
 // Keep and Drop may take a grid's marks away, but its last number isn't written. Keep must change
 // no number, and Drop must give back exactly what was there.
@@ -196,11 +204,11 @@ fn make_move(change: fn(edit Attempt)) {
 }
 
 pub fn undo() {
-  if @can_undo and @history.undo(edit @attempt) { after_own_change() }
+  if @can_undo { retrace(() => @history.undo(edit @attempt)) }
 }
 
 pub fn redo() {
-  if @history.redo(edit @attempt) { after_own_change() }
+  if @can_redo { retrace(() => @history.redo(edit @attempt)) }
 }
 
 // An attempt, with everything that Undo and Redo could make of it.
@@ -211,8 +219,17 @@ pub fn checkpoint() -> Checkpoint { Checkpoint { attempt: @attempt, history: @hi
 // Unlike Undo, this leaves no trace of the moves since then.
 pub fn go_back_to(before: Checkpoint) {
   if before.attempt == @attempt { return }
-  @attempt = before.attempt
-  @history = before.history
+  retrace(() => {
+    @attempt = before.attempt
+    @history = before.history
+  })
+}
+
+// Goes to an attempt that the player has had before.
+fn retrace(go: fn()) {
+  // The replay leaves the screen, and would take the focus with it.
+  if @is_solved { attention.focus(@selected) }
+  go()
   after_own_change()
 }
 

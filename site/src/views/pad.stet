@@ -4,7 +4,6 @@ import ../rules/trouble
 import ../session
 import ../words
 import ./art
-import ./play
 
 pub view Pad() {
   live grid = session.selected.grid
@@ -56,20 +55,14 @@ view Tools() {
 }
 
 pub view RedoButton() {
-  <button id="redo" disabled={not session.can_redo} on.click={redo()}>
+  <button id="redo" disabled={not session.can_redo} on.click={session.redo()}>
     <Icon name={icons.redo_2}/>"Redo"
   </button>
 }
 
-// Redoing a Start over takes the replay off the screen, and the focus with it.
-pub fn redo() {
-  if session.is_solved and session.can_redo { Window.focus(play.id_of(session.selected)) }
-  session.redo()
-}
-
 view Supposing() {
   <div class="tools" role="group" aria-label="Suppositions">
-    <button disabled={not session.attempt.can_suppose()} on.click={suppose()}>
+    <button disabled={not session.attempt.can_suppose()} on.click={session.suppose()}>
       <Icon name={icons.git_branch}/>"Suppose"
     </button>
     <button disabled={not session.is_supposing} on.click={session.keep()}>
@@ -79,13 +72,6 @@ view Supposing() {
       <Icon name={icons.x}/>"Drop"
     </button>
   </div>
-}
-
-// On a phone, the grids, the pad and its line only fit together once the header has scrolled away.
-pub fn suppose() {
-  if not session.attempt.can_suppose() { return }
-  session.suppose()
-  Window.scroll_into_view("kitchen")
 }
 
 view WhatBroke() {

@@ -1,4 +1,5 @@
 // The three grids while the puzzle is being solved.
+import ../attention
 import ../rules/board { Cell }
 import ../session
 import ../words
@@ -28,7 +29,7 @@ view CellButton(cell: Cell) {
   live mark = session.attempt.mark(cell)
 
   <button
-    id={id_of(cell)}
+    id={attention.cell_id(cell)}
     class="plain cell in-{cell.grid.name}"
     class.clue={session.game.is_clue(cell)}
     class.supposed={@mark is not none}
@@ -63,8 +64,6 @@ view Notes(notes: [Int]) {
     if @kept < notes.size { <b class="more">"+{notes.size - @kept}"</b> }
   </span>
 }
-
-pub fn id_of(cell: Cell) -> HtmlName { "cell-{cell.grid.name}-{cell.index}" }
 
 // All that a cell shows, for someone who can't see it.
 fn describe(cell: Cell) -> Text {
