@@ -1,4 +1,5 @@
 @import "stet/look";
+@import "./one_column.css";
 
 @palette { color: #1f6f66; gray: warm }
 
@@ -32,15 +33,6 @@
 /* Everything is measured in rem, so this fills a large screen. */
 @media (width >= 105rem) and (height >= 56rem) {
   :root { font-size: 120% }
-}
-
-/* A hint may cover this much of the screen, so whatever's scrolled into view stops short of it. */
-@media (width < 62rem) {
-  :root:has(#hint) {
-    --hint-height: max(34dvh, 9rem);
-    padding-bottom: var(--hint-height);
-    scroll-padding-bottom: var(--hint-height);
-  }
 }
 
 body { background: var(--paper); color: var(--ink) }

@@ -15,13 +15,6 @@ aside { display: grid; grid-template-columns: minmax(0, 1fr); gap: 0.7rem }
   box-shadow: 0 0.2rem 1rem #0002;
 }
 
-@media (width < 62rem) {
-  main { grid-template-columns: minmax(0, 1fr); gap: 0.75rem }
-
-  /* The margin leaves room for the pad's line to grow, after Suppose has scrolled to it. */
-  .kitchen { min-height: 0; scroll-margin-bottom: 0.9rem }
-}
-
 @media (width < 40rem) {
   .page { padding-inline: 0.4rem }
   header { column-gap: 0.3rem }

@@ -23,5 +23,5 @@ pub fn come_back_from_hint() {
   if is_one_column() { show_kitchen() }
 }
 
-// style.css has this width too, and attention.tests checks that they agree.
+// one_column.css has this width too, and attention.tests checks that they agree.
 fn is_one_column() -> Bool { Window.matches_media("(width < 62rem)") }
