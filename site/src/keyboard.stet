@@ -28,27 +28,39 @@ var listener = Listener()
 pub fn press(event: KeyEvent) {
   if event.in_text_field { return }
 
-  // A shift that's won takes only Redo, but the 1 that won it may yet get a second digit.
-  offered = commands.filter(command => command.id == :redo or not session.is_solved)
-  if @listener.press(event, offered) is some(action) {
+  // This comes first, since the 1 that won a shift may yet get a second digit.
+  if join_second_digit(event) { return }
+  if session.is_solved { press_on_replay(event) } else { press_on_board(event) }
+}
+
+// A solved shift takes only Redo. The other keys are the browser's, so the arrows scroll.
+fn press_on_replay(event: KeyEvent) {
+  only_redo = commands.filter(command => command.id == :redo)
+  if @listener.press(event, only_redo) is some(action) { run(action) }
+}
+
+fn press_on_board(event: KeyEvent) {
+  if @listener.press(event, commands) is some(action) {
     // A key that's held down mustn't run through every hint or supposition, or flicker between
     // notes and ink.
     if not (event.repeat and action is :hint | :notes | :suppose | :keep | :drop) { run(action) }
-    return
+  } else if number_of(event) is some(number) {
+    type_number(number, event.time_stamp)
+  } else if is_plain(event) and event.key == "Delete" {
+    session.erase()
   }
-
-  if event.ctrl or event.meta or event.alt or event.repeat { return }
-  if event.key == "Delete" { session.erase() }
-  if number_of(event.key) is some(number) { type_number(number, event.time_stamp) }
 }
 
+fn is_plain(event: KeyEvent) -> Bool { not (event.ctrl or event.meta or event.alt or event.repeat) }
+
 // The three keys after 9 go on counting.
-fn number_of(key: Str) -> Int? {
-  match key {
+fn number_of(event: KeyEvent) -> Int? {
+  if not is_plain(event) { return none }
+  match event.key {
     "0" => 10
     "-" => 11
     "=" => 12
-    else => key.parse_digits(10)
+    else => event.key.parse_digits(10)
   }
 }
 
@@ -77,12 +89,6 @@ var leading_one: LeadingOne? = none
 // A 1 is written at once, and taken back if a second digit follows. Waiting to see would make every
 // plain 1 feel slow.
 fn type_number(number: Int, time: F64) {
-  if @leading_one.take() is some(one) and joined_to(one, number, time) is some(joined) {
-    session.go_back_to(one.before)
-    return session.pick(joined)
-  }
-
-  if session.is_solved { return }
   if number != 1 or session.is_noting { return session.pick(number) }
   before = session.checkpoint()
   session.pick(1)
@@ -92,6 +98,16 @@ fn type_number(number: Int, time: F64) {
     change_count: session.change_count,
     before,
   }
+}
+
+// Returns whether this key made one number with the 1 before it.
+fn join_second_digit(event: KeyEvent) -> Bool {
+  number = number_of(event) else return false
+  one = @leading_one.take() else return false
+  joined = joined_to(one, number, event.time_stamp) else return false
+  session.go_back_to(one.before)
+  session.pick(joined)
+  true
 }
 
 fn joined_to(one: LeadingOne, number: Int, time: F64) -> Int? {
