@@ -17,6 +17,16 @@ pub fn fill(tab: BrowserTab, grid: Str, index: Int, number: Int) {
   tab.click("Write {if grid == "log" { "minute" } else { "pan" }} {number}")
 }
 
+pub fn agree_to_start_over(tab: BrowserTab) {
+  for button in ["Start over", "Clear and start over"] { tab.click(button) }
+}
+
+pub fn hold(tab: BrowserTab, key: Str, repeats: Int = 3) {
+  tab.key_down(key)
+  for _ in 0..repeats { tab.key_repeat(key) }
+  tab.key_up(key)
+}
+
 // The cells that have a class, by their labels.
 pub fn marked(tab: BrowserTab, class: Str) -> List<Text> {
   var labels = List<Text>()

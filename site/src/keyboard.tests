@@ -1,6 +1,6 @@
 import random
 import test_tabs { BrowserTab, css, open_tab, wait }
-import ./helpers { cell, drawn }
+import ./helpers { cell, drawn, hold }
 
 with test_tabs
 
@@ -112,9 +112,7 @@ test "those keys do nothing at a smaller level, or with Ctrl, Alt or Command" {
 test "holding a key down is one note" {
   tab = open_tab("/?shift=banquet-7")
   tab.click("Notes")
-  tab.key_down("=")
-  tab.key_repeat("=")
-  tab.key_up("=")
+  hold(tab, "=", repeats: 1)
   expect tab.is_visible("Rack slot A: maybe 12")
 }
 
@@ -137,7 +135,7 @@ test "switching between notes and ink parts two digits" {
 }
 
 // The order's cells, and which of Undo and Redo have a move to offer.
-fn state_of(tab: BrowserTab) -> (List<Text>, Bool, Bool) {
+fn order_and_history(tab: BrowserTab) -> (List<Text>, Bool, Bool) {
   cells = List.filled_by(3, index => tab.name_of(cell("order", index)))
   (cells, tab.is_enabled("Undo"), tab.is_enabled("Redo"))
 }
@@ -168,7 +166,7 @@ test "typing a number does just what its button on the pad does" {
       for tab in [typist, clicker] { tab.click(other) }
     }
 
-    expect state_of(typist) == state_of(clicker)
+    expect order_and_history(typist) == order_and_history(clicker)
   }
 }
 
@@ -180,12 +178,7 @@ test "typing a shift's number writes nothing on the board" {
 
 test "holding the hint key down gives one hint, and holding an arrow keeps moving" {
   tab = open_tab("/")
-  for key in ["h", "right"] {
-    tab.key_down(key)
-    for _ in 0..5 { tab.key_repeat(key) }
-    tab.key_up(key)
-  }
-
+  for key in ["h", "right"] { hold(tab, key, repeats: 5) }
   expect tab.is_visible("Show me why") and drawn(tab, "rack") == ". . . 4 ."
   expect tab.is_focused(cell("log", 1))
 }

@@ -4,7 +4,8 @@ import json { RawJson }
 import random
 import test_tabs { BrowserTab, TabStorageArea, css, open_blank_tab, open_tab, wait }
 import ./helpers {
-  all_drawn, cell, drawn, fill, guesses, has_none_open, marks, sheet, solve_breakfast,
+  agree_to_start_over, all_drawn, cell, drawn, fill, guesses, has_none_open, marks, sheet,
+  solve_breakfast,
 }
 
 with test_tabs
@@ -127,7 +128,7 @@ test "version 3's work opens with its ticks, its suppositions and its latest shi
   tab.click("Dinner, 9 pans, 0 solved")
   expect tab.value("Shift") == "8"
   tab.click("Breakfast, 5 pans, 1 solved")
-  for button in ["Start over", "Clear and start over"] { tab.click(button) }
+  agree_to_start_over(tab)
   tab.visit("/")
   expect drawn(tab, "rack") == ". . . 4 ." and tab.is_visible("Breakfast, 5 pans, 0 solved")
   solve_breakfast(tab)
@@ -139,7 +140,7 @@ test "a move in a tab with version 3 replaces that shift's work, and no other's"
   lunch = upgraded_tab()
   fill(lunch, "log", 0, 1)
   breakfast = open_tab("/?shift=breakfast-1")
-  for button in ["Start over", "Clear and start over"] { breakfast.click(button) }
+  agree_to_start_over(breakfast)
   fill(breakfast, "rack", 0, 1)
   lunch.store(:unsent, key, version_3(supposed_pan: 3))
   wait(1s)
@@ -189,7 +190,7 @@ test "a move before a crash's loss has come back doesn't cost version 3's solved
 const shifts = ["lunch-1", "lunch-3", "dinner-2"]
 
 // The numbers on the board, which of them is at minute 1, and how many suppositions are open.
-fn shown(tab: BrowserTab) -> List<Text> {
+fn board_and_outlook(tab: BrowserTab) -> List<Text> {
   tab.texts(css(".cell svg text, #what-broke")) + [tab.name_of(cell("order", 0))]
 }
 
@@ -210,14 +211,14 @@ test "opening or playing a shift costs no work, tick or Undo, however stale the 
     for tab in tabs {
       texts.push(tab.stored(:unsent, key))
       if rng.chance(0.3) { tab.press(["s", "k", "d"][rng.below(3)]) }
-      undone.push(shown(tab))
+      undone.push(board_and_outlook(tab))
       fill(tab, "order", 0, if tab.has_text(cell("order", 0), "2") { 5 } else { 2 })
     }
 
     // Only a crash goes back to before these tabs were opened, and they don't outlast it.
     is_crash = round % 2 == 1
     stale = texts[if is_crash { rng.below(3) } else { 2 + rng.below(texts.size - 2) }]
-    before = tabs.map(tab => shown(tab))
+    before = tabs.map(tab => board_and_outlook(tab))
     (opened, plays) = (rng.below(shifts.size), rng.chance(0.5))
     with_stale_text(solver, stale, () => {
       late = open_tab("/?shift={shifts[opened]}")
@@ -232,10 +233,10 @@ test "opening or playing a shift costs no work, tick or Undo, however stale the 
     // That was only a note, so no shift may show anything different.
     for at, tab in tabs {
       if is_crash { tab.reload() }
-      expect shown(tab) == before[at] and tab.is_visible("Breakfast, 5 pans, 1 solved")
+      expect board_and_outlook(tab) == before[at] and tab.is_visible("Breakfast, 5 pans, 1 solved")
       if is_crash or (plays and at == opened) { continue }
       tab.click("Undo")
-      expect shown(tab) == undone[at]
+      expect board_and_outlook(tab) == undone[at]
       tab.click("Redo")
     }
   }

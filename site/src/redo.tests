@@ -1,12 +1,8 @@
 import random
 import test_tabs { BrowserTab, css, open_tab }
-import ./helpers { all_drawn, cell, fill, saved_breakfast, solve_breakfast }
+import ./helpers { agree_to_start_over, all_drawn, cell, fill, saved_breakfast, solve_breakfast }
 
 with test_tabs
-
-fn start_over(tab: BrowserTab) {
-  for button in ["Start over", "Clear and start over"] { tab.click(button) }
-}
 
 fn is_solved(tab: BrowserTab) -> Bool {
   is_spotless = tab.is_visible("Spotless!")
@@ -22,7 +18,7 @@ test "when Undo brings back a solved shift, Redo starts over again and gives bac
   by_key = each(false, true)
   tab = open_tab("/")
   solve_breakfast(tab)
-  start_over(tab)
+  agree_to_start_over(tab)
   for grid in ["rack", "log"] { fill(tab, grid, 0, 1) }
   for _ in 0..3 { tab.press("ctrl+z") }
   expect is_solved(tab)
@@ -45,11 +41,11 @@ test "a win can't be undone, and offers no Redo" {
 }
 
 // What's on the screen, and what's saved, which has the hidden notes and the suppositions too.
-data State { numbers: List<Text>, is_solved: Bool, saved: Text? }
+data Snapshot { numbers: List<Text>, is_solved: Bool, saved: Text? }
 
-fn state_of(tab: BrowserTab) -> State {
+fn snapshot_of(tab: BrowserTab) -> Snapshot {
   numbers = tab.texts(css(".cell svg text"))
-  State { numbers, is_solved: is_solved(tab), saved: saved_breakfast(tab) }
+  Snapshot { numbers, is_solved: is_solved(tab), saved: saved_breakfast(tab) }
 }
 
 test "until another move, Redo gives back exactly what Undo took, through wins and Start overs" {
@@ -57,7 +53,7 @@ test "until another move, Redo gives back exactly what Undo took, through wins a
   var rng = random.new(1), redos_of_solved = 0
   tab = open_tab("/")
   solve_breakfast(tab)
-  var now = state_of(tab), past = List<State>(), future = List<State>()
+  var now = snapshot_of(tab), past = List<Snapshot>(), future = List<Snapshot>()
   for _ in 0..200 {
     step = [
       "undo", "undo", "undo", "redo", "redo", "start over", "win", "1", "2", "n", "s", "d",
@@ -76,12 +72,12 @@ test "until another move, Redo gives back exactly what Undo took, through wins a
       // Whatever changes the game is a move. Hints win in several of them.
       loop {
         match step {
-          "start over" => if tab.is_enabled("Start over") { start_over(tab) }
+          "start over" => if tab.is_enabled("Start over") { agree_to_start_over(tab) }
           "win" => tab.press("h")
           else => tab.press(step)
         }
 
-        next = state_of(tab)
+        next = snapshot_of(tab)
         if next != now {
           past.push(replace(edit now, next))
           future.clear()
@@ -91,7 +87,7 @@ test "until another move, Redo gives back exactly what Undo took, through wins a
       }
     }
 
-    expect state_of(tab) == now
+    expect snapshot_of(tab) == now
     expect (tab.is_visible("Redo") and tab.is_enabled("Redo")) == not future.is_empty()
   }
 

@@ -1,5 +1,5 @@
 import test_tabs { css, open_tab, wait }
-import ./helpers { cell, drawn, fill, marked, solve_breakfast }
+import ./helpers { agree_to_start_over, all_drawn, cell, drawn, fill, marked, solve_breakfast }
 
 with test_tabs
 
@@ -79,8 +79,7 @@ test "starting over can be undone" {
   tab = open_tab("/")
   expect tab.is_disabled("Start over")
   fill(tab, "rack", 0, 1)
-  tab.click("Start over")
-  tab.click("Clear and start over")
+  agree_to_start_over(tab)
   expect drawn(tab, "rack") == ". . . 4 ."
   tab.click("Undo")
   expect drawn(tab, "rack") == "1 . . 4 ."
@@ -89,7 +88,7 @@ test "starting over can be undone" {
 test "starting over selects the first blank and leaves Notes on, and Undo leaves the selection" {
   tab = open_tab("/?shift=lunch-3")
   for target in [cell("order", 2), "Notes", "Note pan 2"] { tab.click(target) }
-  for button in ["Start over", "Clear and start over"] { tab.click(button) }
+  agree_to_start_over(tab)
   expect marked(tab, "selected") == ["Rack slot A: blank"]
   expect tab.attribute("Notes", "aria-pressed") == "true"
   tab.click("Undo")
@@ -109,8 +108,7 @@ test "a solved shift keeps its work and its tick until the player agrees to lose
   tab.press("escape")
   tab.reload()
   expect tab.is_visible("Spotless!") and tab.is_visible("Breakfast, 5 pans, 1 solved")
-  tab.click("Start over")
-  tab.click("Clear and start over")
+  agree_to_start_over(tab)
   expect tab.is_visible("Work out the shift: 11 blanks left") and tab.is_visible(breakfast)
   tab.click("Undo")
   expect tab.is_visible("Spotless!") and tab.is_visible("Breakfast, 5 pans, 1 solved")
@@ -118,16 +116,15 @@ test "a solved shift keeps its work and its tick until the player agrees to lose
 
 test "no key plays behind the question, and declining leaves Undo and Redo as they were" {
   tab = open_tab("/?shift=lunch-3")
-  grids = ["rack", "log", "order"]
   fill(tab, "rack", 0, 1)
   fill(tab, "log", 0, 1)
   tab.click("Undo")
-  before = grids.map(grid => drawn(tab, grid))
+  before = all_drawn(tab)
   tab.click("Start over")
   expect tab.texts(css("dialog p"))
     == ["This clears every number and note that you’ve written in this shift."]
   for key in ["2", "backspace", "h", "ctrl+z", each("enter", "escape")] { tab.press(key) }
-  expect grids.map(grid => drawn(tab, grid)) == before and tab.count(css("#hint, dialog")) == 0
+  expect all_drawn(tab) == before and tab.count(css("#hint, dialog")) == 0
   tab.click("Redo")
   expect drawn(tab, "rack").starts_with("1 ") and drawn(tab, "log").starts_with("1 ")
   for _ in 0..2 { tab.press("ctrl+z") }
@@ -157,6 +154,6 @@ test "a link to the last shift of each level opens the puzzle that it always has
     ("banquet", ". . 4 . 10 . . . . 11 . . / . . 6 . . 3 . 12 . . . 9 / 8 . 7 . . . . 1 3 . . ."),
   ] {
     tab = open_tab("/?shift={level}-9999", browser: level)
-    expect ["rack", "log", "order"].map(grid => drawn(tab, grid)).join(" / ") == clues
+    expect all_drawn(tab) == clues
   }
 }

@@ -2,7 +2,7 @@
 import random
 import test_tabs { BrowserTab, css, open_tab, wait }
 import ./helpers {
-  all_drawn, cell, drawn, fill, has_none_open, lunch_begun, lunch_tab, marked, marks, outlook,
+  all_drawn, cell, drawn, fill, has_none_open, hold, lunch_begun, lunch_tab, marked, marks, outlook,
   saved_breakfast, solve_breakfast,
 }
 
@@ -163,12 +163,6 @@ test "each closes a hint, unless it can't apply" {
     expect tab.count(css("#hint")) == 0
     tab.press("h")
   }
-}
-
-fn hold(tab: BrowserTab, key: Str) {
-  tab.key_down(key)
-  for _ in 0..3 { tab.key_repeat(key) }
-  tab.key_up(key)
 }
 
 test "the keys don't repeat when they're held" {

@@ -15,7 +15,7 @@ fn are_readable(tab: BrowserTab, grid: Str) -> Bool {
   boxes.all(box => box.height >= 9.0 and is_inside(box, outline))
 }
 
-fn shown(tab: BrowserTab) -> Text { tab.texts(css("#cell-rack-1 .notes > *")).join(" ") }
+fn notes_in_rack_b(tab: BrowserTab) -> Text { tab.texts(css("#cell-rack-1 .notes > *")).join(" ") }
 
 test "on a phone, the selected cell's notes can all be read, and a full cell counts the rest" {
   tab = phone_tab("banquet-3")
@@ -31,7 +31,7 @@ test "on a phone, the selected cell's notes can all be read, and a full cell cou
   tab.scroll_by(css(".counter"), 0.0, 100.0)
   expect is_on_phone(tab, "#selected-notes, #cell-rack-1, .cabinet")
   tab.click(cell("rack", 2))
-  expect are_readable(tab, "rack") and shown(tab) == "1 2 3 5 7 +3"
+  expect are_readable(tab, "rack") and notes_in_rack_b(tab) == "1 2 3 5 7 +3"
   expect tab.count(css("#selected-notes")) == 0
 }
 
@@ -59,9 +59,9 @@ test "any number of notes stays readable and inside its cell, on any screen" {
       tab.resize(width, height)
       expect are_readable(tab, "rack")
       if width > 500 or notes.size <= 7 {
-        expect shown(tab) == notes.join(" ")
+        expect notes_in_rack_b(tab) == notes.join(" ")
       } else {
-        expect shown(tab) == "{notes[..5].join(" ")} +{notes.size - 5}"
+        expect notes_in_rack_b(tab) == "{notes[..5].join(" ")} +{notes.size - 5}"
       }
     }
   }

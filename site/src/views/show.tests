@@ -1,5 +1,5 @@
 import test_tabs { BrowserTab, css, open_tab, wait }
-import ../helpers { drawn, solve_breakfast, spots }
+import ../helpers { agree_to_start_over, drawn, solve_breakfast, spots }
 
 with test_tabs
 
@@ -61,8 +61,7 @@ test "a shift that was solved earlier waits to be played, and takes no moves" {
   for key in ["backspace", "2", "ctrl+z", "h"] { tab.press(key) }
   wait(2s)
   expect spots(tab) == final_spots and tab.is_visible("Replay the shift")
-  tab.click("Start over")
-  tab.click("Clear and start over")
+  agree_to_start_over(tab)
   expect drawn(tab, "rack") == ". . . 4 ." and tab.is_visible("Breakfast, 5 pans, 0 solved")
 }
 
@@ -80,7 +79,7 @@ test "a shift that's solved in another tab closes the hint, and waits to be play
 test "a solved shift that Undo brings back plays by itself, but not after it has been left" {
   tab = solved_tab()
   tab.click("Turn the sound off")
-  for button in ["Start over", "Clear and start over"] { tab.click(button) }
+  agree_to_start_over(tab)
   tab.click("Undo")
   expect tab.is_enabled("Redo")
   wait(2500ms)
