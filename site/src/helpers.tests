@@ -149,3 +149,24 @@ pub fn has_none_open(tab: BrowserTab) -> Bool {
     and tab.is_disabled("Drop")
     and tab.count(css(".mark, #what-broke")) == 0
 }
+
+// A plain model of Undo and Redo. It mustn't use extra/undo, which the page does.
+pub data Timeline<T> { now: T, past: List<T> = [], future: List<T> = [] }
+
+pub fn Timeline.move_to(edit self, take next: T) {
+  @past.push(replace(edit @now, next))
+  @future.clear()
+}
+
+pub fn Timeline.undo(edit self) {
+  if @past.pop() is some(earlier) { @future.push(replace(edit @now, earlier)) }
+}
+
+pub fn Timeline.redo(edit self) {
+  if @future.pop() is some(later) { @past.push(replace(edit @now, later)) }
+}
+
+pub fn Timeline.forget_steps(edit self) {
+  @past.clear()
+  @future.clear()
+}

@@ -1,7 +1,7 @@
 // The number that the page writes in a grid's one blank, as a player meets it.
 import random
 import test_tabs { BrowserTab, css, open_tab, wait }
-import ./helpers { all_drawn, cell, drawn, fill, marked, marks, solve_breakfast }
+import ./helpers { Timeline, all_drawn, cell, drawn, fill, marked, marks, solve_breakfast }
 
 with test_tabs
 
@@ -217,8 +217,7 @@ test "the rack agrees with a plain model, through moves, suppositions, Undos and
   set_time_limit(5m)
   var rng = random.new(1), written = 0
   tab = open_tab("/")
-  var model = Model { rack: [0, 0, 0, 4, 0] }
-  var past = List<Model>(), future = List<Model>()
+  var timeline = Timeline { now: Model { rack: [0, 0, 0, 4, 0] } }
   for _ in 0..400 {
     index = [0, 1, 2, 4][rng.below(4)]
     key = [
@@ -227,24 +226,20 @@ test "the rack agrees with a plain model, through moves, suppositions, Undos and
     ][rng.below(15)]
     tab.click(cell("rack", index))
     if key == "reload" { tab.reload() } else { tab.press(key) }
-    var next = copy model
+    var next = copy timeline.now
     match key {
-      "reload" => (past, future) = ([], [])
-      "ctrl+z" => if past.pop() is some(earlier) { future.push(replace(edit model, earlier)) }
-      "ctrl+shift+z" => if future.pop() is some(later) { past.push(replace(edit model, later)) }
+      "reload" => timeline.forget_steps()
+      "ctrl+z" => timeline.undo()
+      "ctrl+shift+z" => timeline.redo()
       "delete" => next.rack[index] = 0
-      "s" => if model.starts.size < 3 { next.starts.push(model.rack) }
+      "s" => if next.starts.size < 3 { next.starts.push(next.rack) }
       "k" => _ = next.starts.pop()
       "d" => if next.starts.pop() is some(start) { next.rack = start }
       else => next.write(index, key.to_int() else panic("the other keys are digits"))
     }
 
-    if not key.starts_with("ctrl") and next != model {
-      past.push(replace(edit model, next))
-      future.clear()
-    }
-
-    expect drawn(tab, "rack") == model.rack.map(pan => "{pan}").join(" ").replace("0", ".")
+    if not key.starts_with("ctrl") and next != timeline.now { timeline.move_to(next) }
+    expect drawn(tab, "rack") == timeline.now.rack.map(pan => "{pan}").join(" ").replace("0", ".")
     if told(tab) != "" { written += 1 }
   }
 

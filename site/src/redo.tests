@@ -1,6 +1,8 @@
 import random
 import test_tabs { BrowserTab, css, open_tab }
-import ./helpers { agree_to_start_over, all_drawn, cell, fill, saved_breakfast, solve_breakfast }
+import ./helpers {
+  Timeline, agree_to_start_over, all_drawn, cell, fill, saved_breakfast, solve_breakfast,
+}
 
 with test_tabs
 
@@ -53,7 +55,7 @@ test "until another move, Redo gives back exactly what Undo took, through wins a
   var rng = random.new(1), redos_of_solved = 0
   tab = open_tab("/")
   solve_breakfast(tab)
-  var now = snapshot_of(tab), past = List<Snapshot>(), future = List<Snapshot>()
+  var timeline = Timeline { now: snapshot_of(tab) }
   for _ in 0..200 {
     step = [
       "undo", "undo", "undo", "redo", "redo", "start over", "win", "1", "2", "n", "s", "d",
@@ -61,13 +63,11 @@ test "until another move, Redo gives back exactly what Undo took, through wins a
     ][rng.below(13)]
     if step == "undo" {
       tab.press("ctrl+z")
-      if not now.is_solved and past.pop() is some(earlier) {
-        future.push(replace(edit now, earlier))
-      }
+      if not timeline.now.is_solved { timeline.undo() }
     } else if step == "redo" {
-      redo(tab, by_key: future.is_empty() or rng.chance(0.5))
-      if now.is_solved and not future.is_empty() { redos_of_solved += 1 }
-      if future.pop() is some(later) { past.push(replace(edit now, later)) }
+      redo(tab, by_key: timeline.future.is_empty() or rng.chance(0.5))
+      if timeline.now.is_solved and not timeline.future.is_empty() { redos_of_solved += 1 }
+      timeline.redo()
     } else {
       // Whatever changes the game is a move. Hints win in several of them.
       loop {
@@ -78,17 +78,13 @@ test "until another move, Redo gives back exactly what Undo took, through wins a
         }
 
         next = snapshot_of(tab)
-        if next != now {
-          past.push(replace(edit now, next))
-          future.clear()
-        }
-
-        if step != "win" or now.is_solved { break }
+        if next != timeline.now { timeline.move_to(next) }
+        if step != "win" or timeline.now.is_solved { break }
       }
     }
 
-    expect snapshot_of(tab) == now
-    expect (tab.is_visible("Redo") and tab.is_enabled("Redo")) == not future.is_empty()
+    expect snapshot_of(tab) == timeline.now
+    expect (tab.is_visible("Redo") and tab.is_enabled("Redo")) == not timeline.future.is_empty()
   }
 
   expect redos_of_solved >= 3

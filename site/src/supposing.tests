@@ -2,8 +2,8 @@
 import random
 import test_tabs { BrowserTab, css, open_tab, wait }
 import ./helpers {
-  all_drawn, cell, drawn, fill, has_none_open, hold, lunch_begun, lunch_tab, marked, marks, outlook,
-  saved_breakfast, solve_breakfast,
+  Timeline, all_drawn, cell, drawn, fill, has_none_open, hold, lunch_begun, lunch_tab, marked,
+  marks, outlook, saved_breakfast, solve_breakfast,
 }
 
 with test_tabs
@@ -301,19 +301,18 @@ test "Drop shows what was there at its Suppose, through any moves, Undos and rel
   set_time_limit(5m)
   var rng = random.new(1), drops = 0
   tab = open_tab("/")
-  var model = Remembered { shown: work_shown(tab) }
-  var past = List<Remembered>(), future = List<Remembered>()
+  var timeline = Timeline { now: Remembered { shown: work_shown(tab) } }
   for _ in 0..300 {
     key = [
       "s", "s", "k", "d", "1", "2", "3", "2", "n", "delete", "undo", "redo", "reload",
     ][rng.below(13)]
-    var next = copy model
+    var next = copy timeline.now
     match key {
-      "s" => if model.at_suppose.size < 3 { next.at_suppose.push(model.shown) }
+      "s" => if next.at_suppose.size < 3 { next.at_suppose.push(next.shown) }
       "k" => _ = next.at_suppose.pop()
       "d" => if next.at_suppose.pop() is some(shown) {
         next.shown = shown
-        if shown != model.shown { drops += 1 }
+        if shown != timeline.now.shown { drops += 1 }
       }
       else => {}
     }
@@ -321,27 +320,24 @@ test "Drop shows what was there at its Suppose, through any moves, Undos and rel
     tab.click(cell("rack", rng.below(3)))
     if key == "reload" {
       tab.reload()
-      (past, future) = ([], [])
+      timeline.forget_steps()
     } else if key == "undo" {
       tab.press("ctrl+z")
-      if past.pop() is some(earlier) { future.push(replace(edit model, earlier)) }
+      timeline.undo()
     } else if key == "redo" {
       tab.press("ctrl+shift+z")
-      if future.pop() is some(later) { past.push(replace(edit model, later)) }
+      timeline.redo()
     } else {
       before = saved_breakfast(tab)
       tab.press(key)
       if key is not "s" | "k" | "d" { next.shown = work_shown(tab) }
 
       // A move may change only notes that are hidden.
-      if next != model or saved_breakfast(tab) != before {
-        past.push(replace(edit model, next))
-        future.clear()
-      }
+      if next != timeline.now or saved_breakfast(tab) != before { timeline.move_to(next) }
     }
 
-    expect work_shown(tab) == model.shown
-    expect (outlook(tab).first_bytes(1).to_int() else 0) == model.at_suppose.size
+    expect work_shown(tab) == timeline.now.shown
+    expect (outlook(tab).first_bytes(1).to_int() else 0) == timeline.now.at_suppose.size
   }
 
   expect drops >= 5
