@@ -50,12 +50,17 @@ window.outline = (cell, [left, top, width, height]) => {
 }
 """
 
-failures = []
 
+class Report:
+    """All that's wrong in one theme."""
 
-def check(is_right, complaint):
-    if not is_right:
-        failures.append(f"{theme}: {complaint}")
+    def __init__(self, theme):
+        self.theme = theme
+        self.failures = []
+
+    def check(self, is_right, complaint):
+        if not is_right:
+            self.failures.append(f"{self.theme}: {complaint}")
 
 
 def take_picture(tab, **options):
@@ -71,56 +76,56 @@ def difference(one, other):
     return sum(a != b for a, b in zip(one, other)) / len(one)
 
 
-def check_lunch(tab):
+def check_lunch(report, tab):
     for move in [("rack", 0, 3), ("rack", 1, 2), ("log", 0, 1), ("order", 0, 5)]:
         tab.fill(*move)
     tab.click("#cell-log-6")
     take_picture(tab)
     for text in ["#cell-log-0 text", ".levels [aria-pressed=true] small"]:
         ratio = tab.read(f"contrast(document.querySelector('{text}'))")
-        check(ratio >= 4.5, f"{text} has a contrast of {ratio:.1f}")
+        report.check(ratio >= 4.5, f"{text} has a contrast of {ratio:.1f}")
 
     # This part of a slot is between its letter and its pan, and is plain in blank slot D.
     gap = [0.4, 0.12, 0.4, 0.15]
     for slot in ["rack-0", "rack-1"]:
         share = difference(outline(tab, slot, gap), outline(tab, "rack-3", gap))
-        check(0.1 < share < 0.9, f"{slot} has no stripes")
+        report.check(0.1 < share < 0.9, f"{slot} has no stripes")
 
     edge = [0.2, 0, 0.6, 0.12]
     share = difference(outline(tab, "order-0", edge), outline(tab, "order-4", edge))
-    check(share > 0.1, "the clue at minute 5 looks like the entry at minute 1")
+    report.check(share > 0.1, "the clue at minute 5 looks like the entry at minute 1")
 
 
-def check_every_text(tab, screen):
+def check_every_text(report, tab, screen):
     take_picture(tab)
     found = tab.read("texts().map(text => [text.data, contrast(text)])")
-    check(len(found) > 10, f"{screen} has only {found}")
+    report.check(len(found) > 10, f"{screen} has only {found}")
     for text, ratio in found:
-        check(ratio >= 4.5, f"on {screen}, {text!r} has a contrast of {ratio:.1f}")
+        report.check(ratio >= 4.5, f"on {screen}, {text!r} has a contrast of {ratio:.1f}")
 
 
-def check_every_screen(tab):
+def check_every_screen(report, tab):
     tab.press("s")
     tab.fill("log", 1, 7)
     tab.fill("log", 5, 6)
     tab.click("#cell-log-3")
     for key in "n25":
         tab.press(key)
-    check_every_text(tab, "the board")
+    check_every_text(report, tab, "the board")
 
     load(tab, "breakfast-1")
     for key in "hhhhh":
         tab.press(key)
-    check_every_text(tab, "a hint")
+    check_every_text(report, tab, "a hint")
     solve_breakfast(tab)
     tab.click(".minute[aria-label^='Play minute 4']")
     tab.expect("document.querySelector('.tools .bright').innerText", "Play")
-    check_every_text(tab, "the replay")
+    check_every_text(report, tab, "the replay")
     tab.click(".help")
-    check_every_text(tab, "How to play")
+    check_every_text(report, tab, "How to play")
 
 
-def check_every_look(tab, cell):
+def check_every_look(report, tab, cell):
     """Dresses one cell in each way that a cell can be, and no two may look alike."""
     tab.press("s")
     tab.click(f"#cell-{cell}")
@@ -144,7 +149,7 @@ def check_every_look(tab, cell):
 
     for one, other in itertools.combinations(looks, 2):
         share = difference(looks[one], looks[other])
-        check(share > 0.02, f"in {cell}, {one!r} and {other!r} differ in {share:.1%} of their pixels")
+        report.check(share > 0.02, f"in {cell}, {one!r} and {other!r} differ in {share:.1%} of their pixels")
 
 
 def load(tab, shift):
@@ -156,21 +161,25 @@ def resize(tab, width, height):
     tab.call("Emulation.setDeviceMetricsOverride", width=width, height=height, deviceScaleFactor=3, mobile=False)
 
 
-site = serve(os.environ["SITE"])
-for theme in ["light", "dark"]:
+def failures_in(theme, site):
+    report = Report(theme)
     with tempfile.TemporaryDirectory(ignore_cleanup_errors=True) as profile, Browser(profile, site) as browser:
         tab = Tab(browser)
         media = {"forced-colors": "active", "prefers-color-scheme": theme, "prefers-reduced-motion": "reduce"}
         tab.call("Emulation.setEmulatedMedia", features=[dict(name=name, value=media[name]) for name in media])
         resize(tab, 1280, 900)
         load(tab, "lunch-3")
-        check_lunch(tab)
-        check_every_screen(tab)
+        check_lunch(report, tab)
+        check_every_screen(report, tab)
 
         # A banquet on a phone has the smallest cells.
         for width, shift, cell in [(1280, "lunch-1", "rack-0"), (360, "banquet-1", "log-0")]:
             resize(tab, width, 900)
             load(tab, shift)
-            check_every_look(tab, cell)
+            check_every_look(report, tab, cell)
 
-sys.exit("\n".join(failures) or None)
+    return report.failures
+
+
+site = serve(os.environ["SITE"])
+sys.exit("\n".join(failures_in("light", site) + failures_in("dark", site)) or None)
