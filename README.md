@@ -106,10 +106,10 @@ and sketches may leave out some of your entries.
   would put there.
 - Those steps lead from a puzzle's clues to its whole answer. That holds because the generator runs
   the engine for each clue that it removes, and keeps the clue if the engine fails.
-- There's a hint until the puzzle is solved. It points out a wrong entry if there is one: an
-  unmarked one first, and then one with the lowest mark. Otherwise it fills a blank rightly, from
-  numbers that are already on the board. Finding it always ends, and never panics, short of running
-  out of stack or memory.
+- There's a hint until the puzzle is solved. It points out a wrong entry if there is one:
+  first one with no supposition's mark, and then one with the lowest mark. Otherwise it fills a
+  blank rightly, from numbers that are already on the board. Finding it always ends, and never
+  panics, short of running out of stack or memory.
 - While your entries are right, no cell is called out of order, and neither the scratch racks nor
   the line by the pad says that anything is wrong. Unlike Hint, they don't notice every wrong entry.
 - When rewinding can't tell which chain of bumps filled a slot, it has at least two to choose from.
@@ -125,9 +125,9 @@ belongs to the innermost supposition. For a marked wrong entry, the hint's butto
 supposition and any inside it, as one step.
 
 A line by the pad says how many are open, and the first of these that the page finds: a grid is out
-of order, rewinding objects, replaying objects, or the board is full but unsolved. On such a board,
-one of the first three is always found first. Otherwise the line says that nothing has broken yet.
-It never looks at the answer, and nothing is dropped for you.
+of order, rewinding objects, replaying objects, or the board is full but unsolved. Otherwise it says
+that nothing has broken yet. On a full, unsolved board, one of the first three is always found
+first. The line never looks at the answer, and nothing is dropped for you.
 
 *Proved*
 
